@@ -1,0 +1,24 @@
+# Notes
+
+## Open questions about the spec
+- **What does "by weight and then lowest id" mean?** It's read here as sharing in proportion to
+  weight. Each surplus unit goes to the terminal with the highest weight / (surplus units it has in
+  this frame + 1), and a tie goes to the lowest id. It could also mean strict priority, where the
+  heaviest terminal takes all that it wants first. That wasn't chosen, since the spec says that the
+  surplus is shared, and under strict priority one of two equal terminals could take all of it.
+- **When is a terminal starved, and when capped?** Here it's starved in a frame if it got less than
+  both its request and its maximum, because the frame was full. It's capped if it got its maximum
+  and had asked for more. It can't be both in one frame.
+- **What's the real frame rate?** The network is invented, so a frame is taken to last 125 µs, as in
+  GPON, and an option changes that.
+
+## Rules that must always hold
+1. A configuration whose assured rates add up to more than the capacity is refused before the first
+   frame.
+2. Every terminal gets the lesser of its request and its assured rate, whatever the others ask for.
+3. No terminal is granted more than it asked for, or more than its maximum.
+4. The grants in a frame never add up to more than its capacity, and no unit is left unused while a
+   terminal could take it.
+5. The surplus is shared exactly as handing out one unit at a time, by weight and then lowest id,
+   would share it.
+6. Turning a frame's reports into grants never touches the heap.
