@@ -1,0 +1,12 @@
+// What the terminals bring to the sharing of a frame's surplus.
+
+pub const max_terminals = 128
+
+// An amount of upstream bandwidth in one frame, in grant units.
+pub type Units = u32
+
+pub type Weight = u16 where it >= 1
+
+// `wanted` is how much a terminal could use beyond its assured grant. A frame's bids are listed in
+// order of terminal id.
+pub data Bid { wanted: Units, weight: Weight }
