@@ -1,0 +1,70 @@
+// A network that the scheduler can serve: its frame capacity, and its terminals in order of id.
+import ./bids { Units, Weight, max_terminals }
+
+pub type Id = u32
+
+// A terminal's position in its network.
+pub type Slot = Int where 0 <= it < max_terminals
+
+type Count = Int where 0 <= it <= max_terminals
+
+// The rates are in grant units per frame.
+pub data Terminal { id: Id, assured: Units, maximum: Units, weight: Weight }
+  where assured <= maximum
+
+pub type Network {
+  pub readonly capacity: Units,
+  pub readonly count: Count,
+  slots: [Terminal; max_terminals],
+}
+  claim total_assured(@slots[..@count]) <= @capacity
+  claim ids_ascend(@slots[..@count])
+
+pub type Refusal = too_many_terminals | repeated_id(Id) | overbooked(assured: Int, capacity: Units)
+
+Refusal is Shown {
+  fn text(self) -> Text {
+    match self {
+      :too_many_terminals => "there are more than {max_terminals} terminals"
+      :repeated_id(id) => "terminal {id} is listed twice"
+      :overbooked(assured, capacity) =>
+        "the assured rates add up to {assured}, which is more than the capacity of {capacity}"
+    }
+  }
+}
+
+pub spec fn total_assured(terminals: [Terminal]) -> Int {
+  terminals.sum(terminal => terminal.assured)
+}
+
+pub spec fn ids_ascend(terminals: [Terminal]) -> Bool {
+  every later in 0..terminals.size {
+    every earlier in 0..later { terminals[earlier].id < terminals[later].id }
+  }
+}
+
+pub fn Network.new(capacity: Units, listed: [Terminal]) -> Network fails Refusal {
+  if listed.size > max_terminals { fail Refusal.too_many_terminals }
+
+  sorted = listed.sorted_by(terminal => terminal.id)
+  for at in 1..sorted.size {
+    if sorted[at - 1].id == sorted[at].id { fail Refusal.repeated_id(sorted[at].id) }
+  }
+
+  assured = listed.sum(terminal => Int(terminal.assured))
+  if assured > capacity { fail Refusal.overbooked(assured, capacity) }
+
+  var slots = [Terminal { id: 0, assured: 0, maximum: 0, weight: 1 }; max_terminals]
+  slots[..sorted.size].copy_from(sorted)
+  Network { capacity, count: sorted.size, slots }
+}
+
+pub fn Network.terminals(self) -> [Terminal] { @slots[..@count] }
+
+// Reports usually come in order of id, so a good `guess` saves the search.
+pub fn Network.slot_of(self, id: Id, guess: Size) -> Slot? {
+  if guess < @count and @slots[guess].id == id { return guess }
+
+  slot = @terminals().partition_point(terminal => terminal.id < id)
+  if slot < @count and @slots[slot].id == id { slot } else { none }
+}
