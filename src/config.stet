@@ -1,0 +1,71 @@
+// Reads a configuration file, in which # starts a comment:
+//
+//     capacity 1000
+//     terminal 1 assured 100 maximum 600 weight 2
+import ./bids { Units, Weight }
+import ./network { Network, Terminal }
+
+table Problem     | message: Str {
+  unknown_line    | "expected `capacity N` or `terminal ID assured N maximum N weight N`"
+  bad_number      | "an id, a capacity or a rate has to be a whole number from 0 to 4294967295"
+  bad_weight      | "a weight has to be a whole number from 1 to 65535"
+  above_maximum   | "the assured rate is above the maximum"
+  second_capacity | "the capacity was already given"
+}
+
+pub type Invalid = bad_line(number: Int, Problem) | no_capacity | refused(network.Refusal)
+
+Invalid is Shown {
+  fn text(self) -> Text {
+    match self {
+      :bad_line(number, problem) => "line {number}: {problem.message}"
+      :no_capacity => "there's no `capacity` line"
+      :refused(refusal) => "{refusal}"
+    }
+  }
+}
+
+type Line = blank | capacity(Units) | terminal(Terminal)
+
+pub fn parse(text: Str) -> Network fails Invalid {
+  var capacity: Units? = none, terminals = List<Terminal>()
+  for index, line in text.trim_prefix("\u{feff}").lines() {
+    parsed = parse_line(line) catch problem { fail Invalid.bad_line(index + 1, problem) }
+    match parsed {
+      :blank => {}
+      :capacity(_) if capacity is not none => fail Invalid.bad_line(index + 1, :second_capacity)
+      :capacity(units) => capacity = units
+      :terminal(terminal) => terminals.push(terminal)
+    }
+  }
+
+  units = capacity else fail Invalid.no_capacity
+  Network(units, terminals) catch refusal { fail Invalid.refused(refusal) }
+}
+
+fn parse_line(line: Str) -> Line fails Problem {
+  (content, _) = line.cut('#')
+  match content.words().list() {
+    [] => :blank
+    ["capacity", units] => :capacity(parse_number(units))
+    ["terminal", id, "assured", assured, "maximum", maximum, "weight", weight] =>
+      :terminal(parse_terminal(id, assured, maximum, weight))
+    else => fail Problem.unknown_line
+  }
+}
+
+fn parse_terminal(id: Str, assured: Str, maximum: Str, weight: Str) -> Terminal fails Problem {
+  (low, high) = (parse_number(assured), parse_number(maximum))
+  if low > high { fail Problem.above_maximum }
+  Terminal { id: parse_number(id), assured: low, maximum: high, weight: parse_weight(weight) }
+}
+
+fn parse_number(word: Str) -> u32 fails Problem {
+  number = word.parse_digits(10) else fail Problem.bad_number
+  u32.of(number) else fail Problem.bad_number
+}
+
+fn parse_weight(word: Str) -> Weight fails Problem {
+  number = word.parse_digits(10) else fail Problem.bad_weight
+  Weight.of(number) else fail Problem.bad_weight
+}

@@ -1,0 +1,40 @@
+test "comments, spacing, line endings and the order of lines don't matter" {
+  parsed = parse(
+    "\u{feff}# Two terminals\r\n\r\n terminal 9\tassured 0 maximum 4294967295 weight 65535\r\n"
+      + "capacity  50 # per frame\nterminal 2 assured 50 maximum 50 weight 1"
+  )
+
+  expect parsed.capacity == 50
+  expect parsed.terminals() == [
+    Terminal { id: 2, assured: 50, maximum: 50, weight: 1 },
+    Terminal { id: 9, assured: 0, maximum: 4_294_967_295, weight: 65_535 },
+  ]
+}
+
+fn problem_in(line: Str) -> Problem? {
+  _ = parse("capacity 10\n{line}") catch e {
+    return if e is :bad_line(2, problem) { problem } else { none }
+  }
+
+  none
+}
+
+test problem_in {
+  "capacity 10"                                      => :second_capacity
+  "capacity"                                         => :unknown_line
+  "terminal 1 maximum 2 assured 1 weight 1"          => :unknown_line
+  "terminal 1 assured 1 maximum 2 weight 1 extra"    => :unknown_line
+  "terminal one assured 1 maximum 2 weight 1"        => :bad_number
+  "terminal 1 assured -1 maximum 2 weight 1"         => :bad_number
+  "terminal 1 assured 1 maximum 4294967296 weight 1" => :bad_number
+  "terminal 1 assured 3 maximum 2 weight 1"          => :above_maximum
+  "terminal 1 assured 1 maximum 2 weight 0"          => :bad_weight
+  "terminal 1 assured 1 maximum 2 weight 65536"      => :bad_weight
+  "terminal 1 assured 1 maximum 2 weight 1.5"        => :bad_weight
+}
+
+expect parse("") fails :no_capacity
+
+expect parse("capacity 1\nterminal 1 assured 2 maximum 2 weight 1") fails :refused(
+  :overbooked(2, 1)
+)
