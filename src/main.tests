@@ -1,0 +1,56 @@
+// These tests run the real main on a simulated machine.
+import server/scenarios { CommandResult, run_command }
+
+const three_terminals = """
+  capacity 100
+  terminal 7 assured 0 maximum 100 weight 1
+  terminal 1 assured 30 maximum 50 weight 1
+  terminal 2 assured 10 maximum 90 weight 3
+  """
+
+fn with_config(text: Str, scene: fn()) {
+  scenarios.run(main, autostart: false, files: [("pon.conf", text)], scene)
+}
+
+test "each line is a frame, even an empty one" with scenarios {
+  expected = """
+    frame=1 grants=1:50,2:20,7:5 unused=25
+    frame=2 grants=1:0,2:0,7:0 unused=100
+    frame=3 grants=1:42,2:46,7:12 unused=0
+
+    """
+
+  with_config(three_terminals, () => {
+    expect run_command("pon.conf", input: "1:80 2:20 7:5\r\n\n7:99 2:99 1:99")
+      == CommandResult { stdout: expected }
+  })
+}
+
+test "an overbooked configuration is refused before the first frame" with scenarios {
+  with_config(three_terminals + "\nterminal 8 assured 61 maximum 61 weight 1", () => {
+    expect run_command("pon.conf", input: "1:1\n") == CommandResult {
+      exit_code: 2,
+      stderr: "grants: pon.conf: the assured rates add up to 101, which is more than the capacity of 100\n",
+    }
+  })
+}
+
+test "a configuration that's missing or malformed is refused" with scenarios {
+  with_config("\ncapacity lots", () => {
+    expect run_command("other.conf")
+      == CommandResult { exit_code: 2, stderr: "grants: other.conf: no such file or folder\n" }
+
+    result = run_command("pon.conf")
+    expect result.exit_code == 2 and result.stderr.starts_with("grants: pon.conf: line 2: ")
+  })
+}
+
+test "a bad frame stops the run, after the frames before it" with scenarios {
+  with_config(three_terminals, () => {
+    expect run_command("pon.conf", input: "1:5\n1:5 3:5\n1:5\n") == CommandResult {
+      exit_code: 1,
+      stdout: "frame=1 grants=1:5,2:0,7:0 unused=95\n",
+      stderr: "grants: frame 2: terminal 3 isn't in the configuration\n",
+    }
+  })
+}
