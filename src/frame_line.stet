@@ -2,10 +2,11 @@
 import ./bids { max_terminals }
 import ./engine { Amounts }
 import ./network { Network }
+import ./outcome { Outcome }
 
-// A terminal takes up to 22 bytes for its grant. The labels, the frame's number and the unused
-// units take fewer than 80.
-const max_bytes = max_terminals * 22 + 80
+// A terminal takes up to 22 bytes for its grant, and 11 if it's starved or capped. The labels, the
+// frame's number and the unused units take fewer than 80.
+const max_bytes = max_terminals * (22 + 11) + 80
 
 pub type FrameLine { buffer: [u8; max_bytes], size: Size } where size <= max_bytes
 
@@ -14,7 +15,13 @@ pub fn FrameLine.new() -> FrameLine { FrameLine { buffer: [0; max_bytes], size: 
 pub fn FrameLine.bytes(self) -> [u8] { @buffer[..@size] }
 
 // Replaces the line that was there.
-pub fn FrameLine.write(edit self, frame_number: Int, network: Network, grants: Amounts) {
+pub fn FrameLine.write(
+  edit self,
+  frame_number: Int,
+  network: Network,
+  grants: Amounts,
+  outcomes: [Outcome; max_terminals],
+) {
   @size = 0
   @add("frame=")
   @add_number(frame_number)
@@ -31,7 +38,25 @@ pub fn FrameLine.write(edit self, frame_number: Int, network: Network, grants: A
 
   @add(" unused=")
   @add_number(unused)
+  @add(" starved=")
+  @add_ids(network, outcomes, :starved)
+  @add(" capped=")
+  @add_ids(network, outcomes, :capped)
   @push('\n')
+}
+
+fn FrameLine.add_ids(
+  edit self,
+  network: Network,
+  outcomes: [Outcome; max_terminals],
+  listed: Outcome,
+) {
+  start = @size
+  for slot, terminal in network.terminals() {
+    if outcomes[slot] != listed { continue }
+    if @size > start { @push(',') }
+    @add_number(terminal.id)
+  }
 }
 
 fn FrameLine.add(edit self, text: [u8]) {

@@ -27,6 +27,8 @@ fn replay_input(network: Network) {
       run.run_frame(line) catch report { fail BadFrame { number: run.frames_done + 1, report } }
       print(run.output())
     })
+
+    print(run.summary())
   })
 }
 

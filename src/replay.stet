@@ -1,13 +1,23 @@
 // The per-frame path, from a line of reports to a line of grants.
+import ./bids { max_terminals }
 import ./engine
 import ./frame_line { FrameLine }
 import ./network { Network }
+import ./outcome { Outcome }
 import ./reports
 
-pub type Replay { network: Network, pub readonly frames_done: Int, line: FrameLine }
+// The number of frames in which a terminal was starved, and in which it was capped.
+data Tally { starved: Int = 0, capped: Int = 0 }
+
+pub type Replay {
+  network: Network,
+  pub readonly frames_done: Int,
+  tallies: [Tally; max_terminals],
+  line: FrameLine,
+}
 
 pub fn Replay.new(network: Network) -> Replay {
-  Replay { network, frames_done: 0, line: FrameLine() }
+  Replay { network, frames_done: 0, tallies: [Tally {}; max_terminals], line: FrameLine() }
 }
 
 // Schedules the next frame. Its grants are then in `output()`.
@@ -17,8 +27,26 @@ pub fn Replay.run_frame(edit self, report_line: [u8]) fails reports.BadReport {
 
   requests = reports.parse(@network, report_line)
   grants = engine.grant(@network, requests)
+
+  var outcomes = [Outcome.satisfied; max_terminals]
+  for slot, terminal in @network.terminals() {
+    outcomes[slot] = Outcome.of(terminal, requests[slot], grants[slot])
+    @tallies[slot].starved += Int(outcomes[slot] == :starved)
+    @tallies[slot].capped += Int(outcomes[slot] == :capped)
+  }
+
   @frames_done += 1
-  @line.write(@frames_done, @network, grants)
+  @line.write(@frames_done, @network, grants, outcomes)
 }
 
 pub fn Replay.output(self) -> [u8] { @line.bytes() }
+
+pub fn Replay.summary(self) -> Text {
+  var text = "summary frames={@frames_done}\n"
+  for slot, terminal in @network.terminals() {
+    tally = @tallies[slot]
+    text.add("summary terminal={terminal.id} starved={tally.starved} capped={tally.capped}\n")
+  }
+
+  text
+}

@@ -1,0 +1,27 @@
+// Why a terminal got less than it asked for.
+import ./bids { Units }
+import ./network { Terminal }
+
+pub type Outcome =
+  | satisfied  // It got all that it asked for.
+  | capped     // It got its maximum, and had asked for more.
+  | starved    // The frame was full before it reached its request or its maximum.
+
+pub fn Outcome.of(terminal: Terminal, requested: Units, granted: Units) -> Outcome {
+  if granted == requested {
+    :satisfied
+  } else if granted == terminal.maximum {
+    :capped
+  } else {
+    :starved
+  }
+}
+
+test "a terminal is capped only if its maximum is what held it back" {
+  terminal = Terminal { id: 1, assured: 10, maximum: 50, weight: 1 }
+  expect Outcome.of(terminal, 0, 0) == :satisfied
+  expect Outcome.of(terminal, 50, 50) == :satisfied
+  expect Outcome.of(terminal, 51, 50) == :capped
+  expect Outcome.of(terminal, 51, 49) == :starved
+  expect Outcome.of(terminal, 11, 10) == :starved
+}
