@@ -1,4 +1,4 @@
-// grants CONFIG < FRAMES
+// grants [--pace [--period TIME]] CONFIG < FRAMES
 //
 // Exits with 1 for a bad frame, and with 2 for a bad command line, a configuration that's refused
 // or input that can't be read.
@@ -7,24 +7,30 @@ import io
 import system
 import ./config
 import ./network { Network }
+import ./pacer { Pacer, Period }
 import ./replay { Replay }
 import ./reports
+
+const default_period = 125us
 
 // Turns each frame's queue reports into upstream grants. Each line of standard input is one frame,
 // such as `1:300 7:45`, where terminal 1 requests 300 units and terminal 7 requests 45.
 data Options {
   config: cli.File,  // the frame's capacity, and each terminal's rates and weight
-}
+  pace: Bool,        // write the frames at the real frame rate
+  period: Period?,   // how long a paced frame lasts, if it isn't 125us
+} where pace or period is none, "--period needs --pace"
 
-Options is cli.Cli { config as "CONFIG" }
+Options is cli.Cli { config as "CONFIG", period as "--period TIME" }
 
 type BadFrame { number: Int, report: reports.BadReport }
 
-fn replay_input(network: Network) {
-  var run = Replay(network)
+fn replay_input(network: Network, period: Period?) {
+  var run = Replay(network), pacing = period.map(time => Pacer(time))
   io.with_stdout(print => {
     io.each_stdin_line(line => {
       run.run_frame(line) catch report { fail BadFrame { number: run.frames_done + 1, report } }
+      if edit pacing is some(paced) { paced.wait() }
       print(run.output())
     })
 
@@ -42,7 +48,8 @@ fn main() -> u8 {
   text = io.read_text(path) catch e { return report_error(2, e.unquoted()) }
   configured = config.parse(text) catch e { return report_error(2, "{path}: {e}") }
 
-  replay_input(configured) catch e {
+  period: Period? = if options.pace { options.period else default_period } else { none }
+  replay_input(configured, period) catch e {
     return match e {
       BadFrame(bad) => report_error(1, "frame {bad.number}: {bad.report}")
       io.Error(error) => report_error(2, error.unquoted())

@@ -1,5 +1,6 @@
 // These tests run the real main on a simulated machine.
-import server/scenarios { CommandResult, run_command }
+import tasks
+import server/scenarios { CommandResult, run_command, start_command }
 
 const three_terminals = """
   capacity 100
@@ -64,5 +65,34 @@ test "a bad frame stops the run, after the frames before it" with scenarios {
       stdout: "frame=1 grants=1:5,2:0,7:0 unused=95 starved= capped=\n",
       stderr: "grants: frame 2: terminal 3 isn't in the configuration\n",
     }
+  })
+}
+
+test "paced output is the same, and comes one frame in each period" with scenarios {
+  input = "1:80\n2:99 7:99\n\n"
+  with_config(three_terminals, () => {
+    process = start_command("--pace --period 1s pon.conf", piped_input: input)
+    _ = tasks.sleep(500ms)
+    expect process.stdout().count("frame=") == 1
+    _ = tasks.sleep(1s)
+    expect process.stdout().count("frame=") == 2
+    expect process.wait_for_exit(1s) == 0
+    expect process.stdout() == run_command("pon.conf", input: input).stdout
+  })
+}
+
+test "a frame's grants don't wait for the next frame's reports" with scenarios {
+  with_config(three_terminals, () => {
+    process = start_command(each("pon.conf", "--pace pon.conf"))
+    process.type_text("1:5\n")
+    _ = tasks.sleep(1s)
+    expect process.stdout() == "frame=1 grants=1:5,2:0,7:0 unused=95 starved= capped=\n"
+  })
+}
+
+test "a period has to be positive, and needs --pace" with scenarios {
+  with_config(three_terminals, () => {
+    result = run_command(each("--pace --period 0s pon.conf", "--period 1s pon.conf"))
+    expect result.exit_code == 2 and result.stdout == "" and result.stderr.contains("--period")
   })
 }
