@@ -5,7 +5,8 @@ pub const max_terminals = 128
 // An amount of upstream bandwidth in one frame, in grant units.
 pub type Units = u32
 
-pub type Weight = u16 where it >= 1
+// This is as wide as Units, because a loop over Bids is only vectorized if both fields match.
+pub type Weight = u32 where 1 <= it <= 65_535
 
 // `wanted` is how much a terminal could use beyond its assured grant. A frame's bids are listed in
 // order of terminal id.
