@@ -11,3 +11,19 @@ pub type Weight = u32 where 1 <= it <= 65_535
 // `wanted` is how much a terminal could use beyond its assured grant. A frame's bids are listed in
 // order of terminal id.
 pub data Bid { wanted: Units, weight: Weight }
+
+pub spec fn total_wanted(bids: [Bid]) -> Int { bids.sum(bid => bid.wanted) }
+
+// Whether one terminal's unit number `unit` is handed out before another's `other_unit`. The lower
+// unit / weight goes first, and then the lower slot.
+pub spec fn goes_before(
+  slot: Int,
+  unit: Int,
+  weight: Int,
+  other_slot: Int,
+  other_unit: Int,
+  other_weight: Int,
+) -> Bool {
+  unit * other_weight < other_unit * weight
+    or (unit * other_weight == other_unit * weight and slot < other_slot)
+}

@@ -43,7 +43,19 @@ pub spec fn ids_ascend(terminals: [Terminal]) -> Bool {
   }
 }
 
+spec fn ids_differ(terminals: [Terminal]) -> Bool {
+  every later in 0..terminals.size {
+    every earlier in 0..later { terminals[earlier].id != terminals[later].id }
+  }
+}
+
 pub fn Network.new(capacity: Units, listed: [Terminal]) -> Network fails Refusal {
+  claim succeeds
+    == (listed.size <= max_terminals and ids_differ(listed) and total_assured(listed) <= capacity)
+  claim if succeeds {
+    result.capacity == capacity and is_permutation(result.terminals(), listed)
+  }
+
   if listed.size > max_terminals { fail Refusal.too_many_terminals }
 
   sorted = listed.sorted_by(terminal => terminal.id)
@@ -56,6 +68,7 @@ pub fn Network.new(capacity: Units, listed: [Terminal]) -> Network fails Refusal
 
   var slots = [Terminal { id: 0, assured: 0, maximum: 0, weight: 1 }; max_terminals]
   slots[..sorted.size].copy_from(sorted)
+  prove slots[..sorted.size] == sorted
   Network { capacity, count: sorted.size, slots }
 }
 
@@ -63,6 +76,9 @@ pub fn Network.terminals(self) -> [Terminal] { @slots[..@count] }
 
 // Reports usually come in order of id, so a good `guess` saves the search.
 pub fn Network.slot_of(self, id: Id, guess: Size) -> Slot? {
+  claim (result is not none) == @terminals().any(terminal => terminal.id == id)
+  claim if result is some(found) { found < @count and @terminals()[found].id == id }
+
   if guess < @count and @slots[guess].id == id { return guess }
 
   slot = @terminals().partition_point(terminal => terminal.id < id)

@@ -1,5 +1,5 @@
 // The definition of surplus sharing, in its slow and obvious form.
-import ./bids { Bid, Units }
+import ./bids { Bid, Units, goes_before }
 
 // Hands out the surplus one unit at a time, until it's gone or nobody wants more.
 pub fn share_surplus(bids: [Bid], surplus: Units, edit shares: [Units]) {
@@ -15,9 +15,12 @@ pub fn share_surplus(bids: [Bid], surplus: Units, edit shares: [Units]) {
 // earliest wins a tie, since it has the lowest id.
 fn next_in_line(bids: [Bid], shares: [Units]) -> Size? {
   require shares.size == bids.size
+  claim is_next_in_line(bids, shares, bids.size, result)
 
   var best: Size? = none
   for slot, bid in bids {
+    invariant is_next_in_line(bids, shares, slot, best)
+
     if shares[slot] >= bid.wanted { continue }
     is_ahead = if best is some(rival) {
       Int(bid.weight) * (Int(shares[rival]) + 1) > Int(bids[rival].weight) * (Int(shares[slot]) + 1)
@@ -29,4 +32,23 @@ fn next_in_line(bids: [Bid], shares: [Units]) -> Size? {
   }
 
   best
+}
+
+// Whether `best` is next in line among the first `count` terminals.
+pub spec fn is_next_in_line(bids: [Bid], shares: [Units], count: Int, best: Size?) -> Bool {
+  require 0 <= count <= bids.size, shares.size == bids.size
+
+  winner = best else return every slot in 0..count { shares[slot] >= bids[slot].wanted }
+  winner < count and shares[winner] < bids[winner].wanted and every slot in 0..count {
+    if slot != winner and shares[slot] < bids[slot].wanted {
+      goes_before(
+        winner,
+        shares[winner] + 1,
+        bids[winner].weight,
+        slot,
+        shares[slot] + 1,
+        bids[slot].weight,
+      )
+    }
+  }
 }

@@ -5,7 +5,9 @@
 // k / weight rounds, and the plain version hands out units in just that order. So this bisects for
 // the level at which the surplus runs out, and then gives the units that are tied there to the
 // lowest ids. That takes at most 64 passes over the bids, however large the surplus is.
-import ./bids { Bid, Units, Weight, max_terminals }
+part proofs/surplus
+
+import ./bids { Bid, Units, Weight, goes_before, max_terminals, total_wanted }
 import ./plain
 
 // A number of rounds in fixed point, with 32 bits for the fraction.
@@ -16,16 +18,26 @@ const ticks_per_round = 1 << 32
 pub fn share_surplus(bids: [Bid], surplus: Units, edit shares: [Units]) {
   require shares.size == bids.size, bids.size <= max_terminals
   tested claim same as plain.share_surplus
+  claim is_fair_share(bids, surplus, shares)
 
-  var total_wanted = 0, most_wanted: Units = 0, heaviest: Weight = 1
-  for bid in bids {
-    total_wanted += bid.wanted
+  var all_wanted = 0, most_wanted: Units = 0, heaviest: Weight = 1
+  for slot, bid in bids {
+    invariant all_wanted == total_wanted(bids[..slot])
+    invariant every i in 0..slot { bids[i].wanted <= most_wanted and bids[i].weight <= heaviest }
+
+    all_wanted += bid.wanted
     most_wanted = max(most_wanted, bid.wanted)
     heaviest = max(heaviest, bid.weight)
   }
 
-  if total_wanted <= surplus {
-    for slot, bid in bids { shares[slot] = bid.wanted }
+  if all_wanted <= surplus {
+    for slot, bid in bids {
+      invariant shares[..slot].sum() == total_wanted(bids[..slot])
+      invariant every i in 0..slot { shares[i] == bids[i].wanted }
+
+      shares[slot] = bid.wanted
+    }
+
     return
   }
 
@@ -34,22 +46,90 @@ pub fn share_surplus(bids: [Bid], surplus: Units, edit shares: [Units]) {
 
   // The shares at `low` fit in the surplus with `left` to spare, and those at `high` don't fit.
   var low: Level = 0, high = Level(most_wanted) * ticks_per_round, left = surplus
+  proof ends_of_the_range(bids, most_wanted)
   while left > 0 and high - low > tie_width {
+    invariant low < high and left == surplus - exact_total(bids, low)
+    invariant surplus < exact_total(bids, high)
+    decreases high - low
+
     middle = low + (high - low) / 2
     total = total_at(bids, middle)
     if total <= surplus { (low, left) = (middle, Units(surplus - total)) } else { high = middle }
   }
 
+  prove left == 0 or is_narrow(bids, low, high) by {
+    if left > 0 { narrow_enough(bids, low, high, heaviest) }
+  }
+
+  settle_ties(bids, low, high, left, edit shares)
+}
+
+// Gives each terminal its share at `low`, and gives the `spare` units to the lowest ids that have
+// another one due by `high`.
+fn settle_ties(bids: [Bid], low: Level, high: Level, spare: Units, edit shares: [Units]) {
+  require shares.size == bids.size
+  proved require low < high and exact_total(bids, low) + spare < exact_total(bids, high)
+  proved require spare == 0 or is_narrow(bids, low, high)
+  claim shares.size == bids.size and shares.sum() == exact_total(bids, low) + spare
+  claim is_in_turn(bids, shares)
+
+  var left = spare
+  spec var cutoff = 0
   for slot, bid in bids {
+    invariant 0 <= cutoff <= slot
+      and (left == 0 or cutoff == slot)
+      and left <= spare
+      and (spare > 0 or cutoff == 0)
+    invariant every i in 0..slot {
+      shares[i] == exact_share(bids[i], if i < cutoff { high } else { low })
+    }
+
+    invariant shares[..slot].sum() + left == exact_total(bids[..slot], low) + spare
+    invariant left == 0 or shares[..slot].sum() == exact_total(bids[..slot], high)
+
+    proof if left > 0 { at_most_one_more(bid, low, high) }
+    spec cutoff += if left > 0 { 1 } else { 0 }
     share = share_at(bid, low)
     extra = Units(left > 0 and share_at(bid, high) > share)
     shares[slot] = share + extra
     left -= extra
   }
+
+  proof cut_is_in_turn(bids, shares, low, high, cutoff)
+}
+
+// Nobody has more than it wants, and every unit that was handed out goes before every unit that's
+// still wanted.
+pub spec fn is_in_turn(bids: [Bid], shares: [Units]) -> Bool {
+  require shares.size == bids.size
+
+  (every slot in 0..bids.size { shares[slot] <= bids[slot].wanted })
+    and every served in 0..bids.size {
+      every waiting in 0..bids.size {
+        if shares[served] > 0 and shares[waiting] < bids[waiting].wanted {
+          goes_before(
+            served,
+            shares[served],
+            bids[served].weight,
+            waiting,
+            shares[waiting] + 1,
+            bids[waiting].weight,
+          )
+        }
+      }
+    }
+}
+
+pub spec fn is_fair_share(bids: [Bid], surplus: Int, shares: [Units]) -> Bool {
+  shares.size == bids.size
+    and shares.sum() == min(surplus, total_wanted(bids))
+    and is_in_turn(bids, shares)
 }
 
 // The two halves of the level are multiplied separately, so that each product fits in 64 bits.
 inline fn share_at(bid: Bid, level: Level) -> Units {
+  claim result == exact_share(bid, level)
+
   rounds = Int(level / ticks_per_round)
   ticks = Int(level % ticks_per_round)
   Units(min(Int(bid.wanted), rounds * bid.weight + ticks * bid.weight / ticks_per_round))
@@ -57,6 +137,7 @@ inline fn share_at(bid: Bid, level: Level) -> Units {
 
 simd fn total_at(bids: [Bid], level: Level) -> Int {
   require bids.size <= max_terminals
+  claim result == exact_total(bids, level)
 
   var total = 0
   for bid in bids { total += share_at(bid, level) }
