@@ -1,9 +1,9 @@
 // The definition of surplus sharing, in its slow and obvious form.
-import ./bids { Bid, Units, goes_before }
+import ./bids { Bid, Units, goes_before, max_terminals }
 
 // Hands out the surplus one unit at a time, until it's gone or nobody wants more.
 pub fn share_surplus(bids: [Bid], surplus: Units, edit shares: [Units]) {
-  require shares.size == bids.size
+  require shares.size == bids.size, bids.size <= max_terminals
 
   shares.fill(0)
   for _ in 0..surplus {

@@ -17,7 +17,28 @@ const ticks_per_round = 1 << 32
 
 pub fn share_surplus(bids: [Bid], surplus: Units, edit shares: [Units]) {
   require shares.size == bids.size, bids.size <= max_terminals
-  tested claim same as plain.share_surplus
+  claim same as plain.share_surplus
+  claim is_fair_share(bids, surplus, shares)
+
+  share_by_level(bids, surplus, edit shares)
+
+  // The plain version never gives a terminal more than this did, and hands out as much in all.
+  spec total = shares.sum()
+  prove every i in 0..total + 1 {
+    plain.share_surplus.after(i).shares.sum() == i
+      and is_within(plain.share_surplus.after(i).shares, shares)
+  } by {
+    if i > 0 {
+      next_unit_is_within(bids, plain.share_surplus.after(i - 1).shares, shares)
+    }
+  }
+
+  proof equal_if_as_large(plain.share_surplus.after(total).shares, shares)
+  proof if total == total_wanted(bids) { nobody_wants_more(bids, shares) }
+}
+
+fn share_by_level(bids: [Bid], surplus: Units, edit shares: [Units]) {
+  require shares.size == bids.size, bids.size <= max_terminals
   claim is_fair_share(bids, surplus, shares)
 
   var all_wanted = 0, most_wanted: Units = 0, heaviest: Weight = 1

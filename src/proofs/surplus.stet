@@ -73,3 +73,34 @@ proof fn cut_is_in_turn(bids: [Bid], shares: [Units], low: Int, high: Int, cutof
     }
   }
 }
+
+spec fn is_within(partial: [Units], shares: [Units]) -> Bool {
+  partial.size == shares.size and every slot in 0..shares.size { partial[slot] <= shares[slot] }
+}
+
+proof fn equal_if_as_large(partial: [Units], shares: [Units]) {
+  require is_within(partial, shares)
+  claim partial.sum() <= shares.sum()
+  claim if partial.sum() == shares.sum() { partial == shares }
+}
+
+proof fn nobody_wants_more(bids: [Bid], shares: [Units]) {
+  require shares.size == bids.size, every slot in 0..bids.size { shares[slot] <= bids[slot].wanted }
+  claim shares.sum() <= total_wanted(bids)
+  claim if shares.sum() == total_wanted(bids) {
+    every slot in 0..bids.size { shares[slot] == bids[slot].wanted }
+  }
+}
+
+// While some terminal is short of its fair share, the next in line is such a terminal.
+proof fn next_unit_is_within(bids: [Bid], partial: [Units], shares: [Units]) {
+  require shares.size == bids.size, is_in_turn(bids, shares)
+  require is_within(partial, shares), partial.sum() < shares.sum()
+  claim not plain.is_next_in_line(bids, partial, bids.size, none)
+  claim every winner: Size {
+    if plain.is_next_in_line(bids, partial, bids.size, winner) { partial[winner] < shares[winner] }
+  }
+
+  prove partial != shares
+  prove any short in 0..shares.size { partial[short] < shares[short] }
+}
