@@ -15,15 +15,16 @@ pub data Bid { wanted: Units, weight: Weight }
 pub spec fn total_wanted(bids: [Bid]) -> Int { bids.sum(bid => bid.wanted) }
 
 // Whether one terminal's unit number `unit` is handed out before another's `other_unit`. The lower
-// unit / weight goes first, and then the lower slot.
+// unit / weight goes first, and then the lower id. Slots are in order of id, so they can stand in
+// for ids.
 pub spec fn goes_before(
-  slot: Int,
+  id: Int,
   unit: Int,
   weight: Int,
-  other_slot: Int,
+  other_id: Int,
   other_unit: Int,
   other_weight: Int,
 ) -> Bool {
   unit * other_weight < other_unit * weight
-    or (unit * other_weight == other_unit * weight and slot < other_slot)
+    or (unit * other_weight == other_unit * weight and id < other_id)
 }

@@ -1,6 +1,6 @@
 // Turns one frame's requests into grants.
-import ./bids { Bid, Units, max_terminals }
-import ./network { Network }
+import ./bids { Bid, Units, goes_before, max_terminals }
+import ./network { Network, Terminal, total_assured }
 import ./surplus
 
 // An amount for each terminal, by its slot in the network.
@@ -9,10 +9,49 @@ pub type Amounts = [Units; max_terminals]
 pub fn grant(network: Network, requests: Amounts) -> Amounts {
   claim never allocates
   claim never frees
+  claim never panics
+  claim terminates
+
+  // Assured bandwidth is always met, and no grant is above its request or its maximum.
+  claim every slot, terminal in network.terminals() {
+    min(requests[slot], terminal.assured) <= result[slot] <= min(requests[slot], terminal.maximum)
+  }
+
+  // The grants fit in the frame, and fill it unless nobody could take more.
+  claim result[..network.count].sum() <= network.capacity
+  claim result[..network.count].sum() == network.capacity
+    or every slot, terminal in network.terminals() {
+      result[slot] == min(requests[slot], terminal.maximum)
+    }
+
+  // No terminal is passed over: each surplus unit that was granted goes before each that wasn't.
+  claim every served, winner in network.terminals() {
+    every waiting, loser in network.terminals() {
+      if result[served] > winner.assured
+          and result[waiting] < min(requests[waiting], loser.maximum) {
+        goes_before(
+          winner.id,
+          result[served] - winner.assured,
+          winner.weight,
+          loser.id,
+          result[waiting] - loser.assured + 1,
+          loser.weight,
+        )
+      }
+    }
+  }
 
   var grants = [Units(0); max_terminals], spare = network.capacity
   var offers = [Bid { wanted: 0, weight: 1 }; max_terminals]
   for slot, terminal in network.terminals() {
+    invariant grants[..slot].sum() + spare == network.capacity
+    invariant total_assured(network.terminals()[slot..]) <= spare
+    invariant every i, done in network.terminals()[..slot] {
+      grants[i] == min(requests[i], done.assured)
+        and grants[i] + offers[i].wanted == min(requests[i], done.maximum)
+        and offers[i].weight == done.weight
+    }
+
     assured = min(requests[slot], terminal.assured)
     wanted = min(requests[slot], terminal.maximum) - assured
     grants[slot] = assured
@@ -22,6 +61,15 @@ pub fn grant(network: Network, requests: Amounts) -> Amounts {
 
   var shares = [Units(0); max_terminals]
   surplus.share_surplus(offers[..network.count], spare, edit shares[..network.count])
-  for slot in 0..network.count { grants[slot] += shares[slot] }
+  spec assured_grants = grants
+  for slot in 0..network.count {
+    invariant grants[..slot].sum() == assured_grants[..slot].sum() + shares[..slot].sum()
+    invariant every i in 0..network.count {
+      grants[i] == assured_grants[i] + if i < slot { shares[i] } else { 0 }
+    }
+
+    grants[slot] += shares[slot]
+  }
+
   grants
 }

@@ -21,6 +21,7 @@ BadReport is Shown {
 pub fn parse(network: Network, line: [u8]) -> Amounts fails BadReport {
   claim never allocates
   claim never frees
+  claim never panics
 
   var requests = [Units(0); max_terminals], has_reported = [false; max_terminals]
   var at: Size = 0, next_slot: Size = 0

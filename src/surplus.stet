@@ -19,6 +19,7 @@ pub fn share_surplus(bids: [Bid], surplus: Units, edit shares: [Units]) {
   require shares.size == bids.size, bids.size <= max_terminals
   claim same as plain.share_surplus
   claim is_fair_share(bids, surplus, shares)
+  claim shares.sum() == surplus or every slot, bid in bids { shares[slot] == bid.wanted }
 
   share_by_level(bids, surplus, edit shares)
 
