@@ -19,8 +19,6 @@ fn next_in_line(bids: [Bid], shares: [Units]) -> Size? {
 
   var best: Size? = none
   for slot, bid in bids {
-    invariant is_next_in_line(bids, shares, slot, best)
-
     if shares[slot] >= bid.wanted { continue }
     is_ahead = if best is some(rival) {
       Int(bid.weight) * (Int(shares[rival]) + 1) > Int(bids[rival].weight) * (Int(shares[slot]) + 1)

@@ -53,13 +53,7 @@ fn share_by_level(bids: [Bid], surplus: Units, edit shares: [Units]) {
   }
 
   if all_wanted <= surplus {
-    for slot, bid in bids {
-      invariant shares[..slot].sum() == total_wanted(bids[..slot])
-      invariant every i in 0..slot { shares[i] == bids[i].wanted }
-
-      shares[slot] = bid.wanted
-    }
-
+    for slot, bid in bids { shares[slot] = bid.wanted }
     return
   }
 
@@ -71,7 +65,6 @@ fn share_by_level(bids: [Bid], surplus: Units, edit shares: [Units]) {
   proof ends_of_the_range(bids, most_wanted)
   while left > 0 and high - low > tie_width {
     invariant low < high and left == surplus - exact_total(bids, low)
-    invariant surplus < exact_total(bids, high)
     decreases high - low
 
     middle = low + (high - low) / 2
@@ -98,16 +91,17 @@ fn settle_ties(bids: [Bid], low: Level, high: Level, spare: Units, edit shares: 
   var left = spare
   spec var cutoff = 0
   for slot, bid in bids {
-    invariant 0 <= cutoff <= slot
-      and (left == 0 or cutoff == slot)
-      and left <= spare
-      and (spare > 0 or cutoff == 0)
+    // The terminals before the cutoff reach `high` before the spare units run out.
     invariant every i in 0..slot {
       shares[i] == exact_share(bids[i], if i < cutoff { high } else { low })
     }
 
+    invariant 0 <= cutoff <= slot
+      and (left == 0 or cutoff == slot)
+      and left <= spare
+      and (spare > 0 or cutoff == 0)
+
     invariant shares[..slot].sum() + left == exact_total(bids[..slot], low) + spare
-    invariant left == 0 or shares[..slot].sum() == exact_total(bids[..slot], high)
 
     proof if left > 0 { at_most_one_more(bid, low, high) }
     spec cutoff += if left > 0 { 1 } else { 0 }

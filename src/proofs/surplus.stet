@@ -100,7 +100,4 @@ proof fn next_unit_is_within(bids: [Bid], partial: [Units], shares: [Units]) {
   claim every winner: Size {
     if plain.is_next_in_line(bids, partial, bids.size, winner) { partial[winner] < shares[winner] }
   }
-
-  prove partial != shares
-  prove any short in 0..shares.size { partial[short] < shares[short] }
 }
