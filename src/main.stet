@@ -28,7 +28,8 @@ type BadFrame { number: Int, report: reports.BadReport }
 fn replay_input(network: Network, period: Period?) {
   var run = Replay(network), pacing = period.map(time => Pacer(time))
   io.with_stdout(print => {
-    io.each_stdin_line(line => {
+    // A Reader reuses its buffer, where io.each_stdin_line would allocate for each read.
+    io.stdin().each_line(line => {
       run.run_frame(line) catch report { fail BadFrame { number: run.frames_done + 1, report } }
       if edit pacing is some(paced) { paced.wait() }
       print(run.output())
