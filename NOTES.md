@@ -22,3 +22,16 @@
 5. The surplus is shared exactly as handing out one unit at a time, by weight and then lowest id,
    would share it.
 6. Turning a frame's reports into grants never touches the heap.
+
+## Other rules
+- Each frame stands alone. A request that isn't met, and credit toward a unit, don't carry over, so
+  the same terminal wins the same tie in every frame.
+- A configuration is also refused if it lists an id twice, has no capacity or two, or gives a
+  terminal an assured rate above its maximum. It may have no terminals.
+- A terminal's fields come in the order shown, and all are required. `#` starts a comment in the
+  configuration, but not in the frames, so a frame's number is always its line number.
+- Reports may come in any order. Output lists terminals in order of id.
+- A frame is bad if a report is malformed, names an unknown terminal, or is a terminal's second. The
+  run stops there. Earlier frames have been printed, and there's no summary.
+- A paced frame is due a whole number of periods after the first, and is never written early. If
+  input or output stalls, the overdue frames follow at once, and none is dropped.

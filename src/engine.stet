@@ -1,6 +1,6 @@
 // Turns one frame's requests into grants.
 import ./bids { Bid, Units, goes_before, max_terminals }
-import ./network { Network, Terminal, total_assured }
+import ./network { Network, total_assured }
 import ./surplus
 
 // An amount for each terminal, by its slot in the network.

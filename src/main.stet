@@ -1,7 +1,7 @@
 // grants [--pace [--period TIME]] CONFIG < FRAMES
 //
-// Exits with 1 for a bad frame, and with 2 for a bad command line, a configuration that's refused
-// or input that can't be read.
+// Exits with 1 for a bad frame, and with 2 for a bad command line, a configuration that's refused,
+// input that can't be read or output that can't be written.
 import cli
 import io
 import system
