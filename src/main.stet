@@ -26,7 +26,7 @@ Options is cli.Cli { config as "CONFIG", period as "--period TIME" }
 type BadFrame { number: Int, report: reports.BadReport }
 
 fn replay_input(network: Network, period: Period?) {
-  var run = Replay(network), pacing = period.map(time => Pacer(time))
+  var run = Replay(network, Chip.vector_width()), pacing = period.map(time => Pacer(time))
   io.with_stdout(print => {
     // A Reader reuses its buffer, where io.each_stdin_line would allocate for each read.
     io.stdin().each_line(line => {

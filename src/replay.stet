@@ -1,23 +1,28 @@
 // The per-frame path, from a line of reports to a line of grants.
+import chip { VectorWidth }
 import ./bids { max_terminals }
 import ./engine
 import ./frame_line { FrameLine }
 import ./network { Network }
 import ./outcome { Outcome }
 import ./reports
+import ./rows
+import ./vector_engine { Rates }
 
 // The number of frames in which a terminal was starved, and in which it was capped.
 data Tally { starved: Int = 0, capped: Int = 0 }
 
 pub type Replay {
   network: Network,
+  rates: Rates?,
   pub readonly frames_done: Int,
   tallies: [Tally; max_terminals],
   line: FrameLine,
 }
 
-pub fn Replay.new(network: Network) -> Replay {
-  Replay { network, frames_done: 0, tallies: [Tally {}; max_terminals], line: FrameLine() }
+pub fn Replay.new(network: Network, width: VectorWidth) -> Replay {
+  rates = if width is :bytes64 { Rates.of(network) } else { none }
+  Replay { network, rates, frames_done: 0, tallies: [Tally {}; max_terminals], line: FrameLine() }
 }
 
 // Schedules the next frame. Its grants are then in `output()`.
@@ -26,7 +31,11 @@ pub fn Replay.run_frame(edit self, report_line: [u8]) fails reports.BadReport {
   claim never frees
 
   requests = reports.parse(@network, report_line)
-  grants = engine.grant(@network, requests)
+  grants = if @rates is some(rates) {
+    rows.widen_all(rates.grant(rows.narrow_all(requests)))
+  } else {
+    engine.grant(@network, requests)
+  }
 
   var outcomes = [Outcome.satisfied; max_terminals]
   for slot, terminal in @network.terminals() {

@@ -28,7 +28,7 @@ fn any_terminals(count: Int) -> List<ModelTerminal> {
   })
 }
 
-test "a replay agrees with the model" (size: u8, spare: u8) {
+test "a replay agrees with the model" (size: u8, spare: u8, width: VectorWidth) {
   terminals = any_terminals(size % 7)
   capacity = terminals.sum(t => t.assured) + spare % 30
   var text = "capacity {capacity}\n"
@@ -36,7 +36,8 @@ test "a replay agrees with the model" (size: u8, spare: u8) {
     text.add("terminal {t.id} assured {t.assured} maximum {t.maximum} weight {t.weight}\n")
   }
 
-  var run = Replay(config.parse(text)), all_starved = List<Int>(), all_capped = List<Int>()
+  var run = Replay(config.parse(text), width)
+  var all_starved = List<Int>(), all_capped = List<Int>()
   for frame in 1..=4 {
     requests = terminals.map(_ => Sim.below(20))
     grants = model_grants(capacity, terminals, requests)

@@ -1,0 +1,51 @@
+// A 16-bit number for each terminal, in rows that each fill an AVX-512 register.
+import masks
+import ./bids { Units, max_terminals }
+import ./engine { Amounts }
+import ./network { Network, Terminal }
+
+pub const row_size = 32
+pub const row_count = max_terminals / row_size
+
+pub type RowNumber = Int where 0 <= it < row_count
+pub type Row = [u16; row_size]
+pub type Rows = [Row; row_count]
+
+// Stands for this number and for every larger one.
+pub const too_large: u16 = 65_535
+
+pub const all_zero: Rows = [[0; row_size]; row_count]
+
+pub inline fn narrow(amount: Units) -> u16 { u16(min(amount, too_large)) }
+
+pub inline fn filled_by(lane: fn(RowNumber, masks.Lane32) -> u16) -> Rows {
+  var rows = all_zero
+  for r in 0..row_count {
+    for k in 0..row_size { rows[r][k] = lane(r, k) }
+  }
+
+  rows
+}
+
+// The lanes after the last terminal get zeros.
+pub fn of_terminals(network: Network, lane: fn(Terminal) -> u16) -> Rows {
+  var rows = all_zero
+  for slot, terminal in network.terminals() {
+    rows[slot / row_size][slot % row_size] = lane(terminal)
+  }
+
+  rows
+}
+
+pub simd fn narrow_all(amounts: Amounts) -> Rows {
+  filled_by((r, k) => narrow(amounts[r * row_size + k]))
+}
+
+pub fn widen_all(rows: Rows) -> Amounts {
+  var amounts = [Units(0); max_terminals]
+  for r in 0..row_count {
+    for k in 0..row_size { amounts[r * row_size + k] = rows[r][k] }
+  }
+
+  amounts
+}

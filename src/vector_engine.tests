@@ -1,0 +1,32 @@
+import ./bids { Units, Weight, max_terminals }
+import ./network { Id, Terminal }
+import ./samples
+
+fn expect_same_grants(network: Network, requests: Amounts) {
+  expect Rates.of(network) is not none
+  expect grant(network, requests) == engine.grant(network, requests)
+}
+
+fn unlimited(capacity: Units, weights: [Weight]) -> Network {
+  Network(capacity, List.filled_by(weights.size, slot => {
+    Terminal { id: Id(slot), assured: 0, maximum: Units.max_value(), weight: weights[slot] }
+  }))
+}
+
+test "the grants match the general engine's" (_run: u8) {
+  network = samples.any_network()
+  for _ in 0..8 { expect_same_grants(network, samples.any_requests(network)) }
+}
+
+test "the largest capacity and weights that fit give the same grants" {
+  weights: List<Weight> = each([1], [1, 32_767], [1, 32_767, 32_767], [151, 217])
+  capacity: Units = each(0, 1, 367, 32_767, 32_768, 65_533, 65_534)
+  expect_same_grants(unlimited(capacity, weights), [Units(each(1, 32_767, 1 << 31)); max_terminals])
+}
+
+test "a network with larger numbers is left to the general engine" {
+  expect Rates.of(unlimited(65_535, [1])) is none
+  expect Rates.of(unlimited(100, [32_768])) is none
+  expect Rates.of(unlimited(100, [181, 182])) is none
+  expect Rates.of(unlimited(100, [1, 1, 32_767, 32_767])) is none
+}
