@@ -6,68 +6,65 @@ import ./outcome { Outcome }
 
 // A terminal takes up to 22 bytes for its grant, and 11 if it's starved or capped. The labels, the
 // frame's number and the unused units take fewer than 80.
-const max_bytes = max_terminals * (22 + 11) + 80
+pub const max_bytes = max_terminals * (22 + 11) + 80
 
-pub type FrameLine { buffer: [u8; max_bytes], size: Size } where size <= max_bytes
-
-pub fn FrameLine.new() -> FrameLine { FrameLine { buffer: [0; max_bytes], size: 0 } }
-
-pub fn FrameLine.bytes(self) -> [u8] { @buffer[..@size] }
-
-// Replaces the line that was there.
-pub fn FrameLine.write(
-  edit self,
+// Returns the size of the line, which is at the start of `out`.
+pub fn write(
+  edit out: [u8],
   frame_number: Int,
   network: Network,
   grants: Amounts,
   outcomes: [Outcome; max_terminals],
-) {
-  @size = 0
-  @add("frame=")
-  @add_number(frame_number)
+) -> Size {
+  require out.size >= max_bytes
 
-  @add(" grants=")
+  var at: Size = 0
+  put(edit out, edit at, "frame=")
+  put_number(edit out, edit at, frame_number)
+
+  put(edit out, edit at, " grants=")
   var unused = Int(network.capacity)
   for slot, terminal in network.terminals() {
-    if slot > 0 { @push(',') }
-    @add_number(terminal.id)
-    @push(':')
-    @add_number(grants[slot])
+    if slot > 0 { put(edit out, edit at, ",") }
+    put_number(edit out, edit at, terminal.id)
+    put(edit out, edit at, ":")
+    put_number(edit out, edit at, grants[slot])
     unused -= grants[slot]
   }
 
-  @add(" unused=")
-  @add_number(unused)
-  @add(" starved=")
-  @add_ids(network, outcomes, :starved)
-  @add(" capped=")
-  @add_ids(network, outcomes, :capped)
-  @push('\n')
+  put(edit out, edit at, " unused=")
+  put_number(edit out, edit at, unused)
+  put(edit out, edit at, " starved=")
+  put_ids(edit out, edit at, network, outcomes, :starved)
+  put(edit out, edit at, " capped=")
+  put_ids(edit out, edit at, network, outcomes, :capped)
+  put(edit out, edit at, "\n")
+  at
 }
 
-fn FrameLine.add_ids(
-  edit self,
+inline fn put_ids(
+  edit out: [u8],
+  edit at: Size,
   network: Network,
   outcomes: [Outcome; max_terminals],
   listed: Outcome,
 ) {
-  start = @size
+  start = at
   for slot, terminal in network.terminals() {
     if outcomes[slot] != listed { continue }
-    if @size > start { @push(',') }
-    @add_number(terminal.id)
+    if at > start { put(edit out, edit at, ",") }
+    put_number(edit out, edit at, terminal.id)
   }
 }
 
-fn FrameLine.add(edit self, text: [u8]) {
-  for byte in text { @push(byte) }
+pub inline fn put(edit out: [u8], edit at: Size, text: [u8]) {
+  out[at..at + text.size].copy_from(text)
+  at += text.size
 }
 
-inline fn FrameLine.add_number(edit self, number: Int) {
-  number.write_digits(10, digit => @push(digit))
-}
-
-inline fn FrameLine.push(edit self, byte: u8) {
-  @buffer[@size] = byte
-  @size += 1
+pub inline fn put_number(edit out: [u8], edit at: Size, number: Int) {
+  number.write_digits(10, digit => {
+    out[at] = digit
+    at += 1
+  })
 }

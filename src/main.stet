@@ -6,6 +6,7 @@ import cli
 import io
 import system
 import ./config
+import ./frame_line
 import ./network { Network }
 import ./pacer { Pacer, Period }
 import ./replay { Replay }
@@ -27,12 +28,16 @@ type BadFrame { number: Int, report: reports.BadReport }
 
 fn replay_input(network: Network, period: Period?) {
   var run = Replay(network, Chip.vector_width()), pacing = period.map(time => Pacer(time))
+  var out = [u8(0); frame_line.max_bytes]
   io.with_stdout(print => {
     // A Reader reuses its buffer, where io.each_stdin_line would allocate for each read.
     io.stdin().each_line(line => {
-      run.run_frame(line) catch report { fail BadFrame { number: run.frames_done + 1, report } }
+      size = run.run_frame(line, edit out) catch report {
+        fail BadFrame { number: run.frames_done + 1, report }
+      }
+
       if edit pacing is some(paced) { paced.wait() }
-      print(run.output())
+      print(out[..size])
     })
 
     print(run.summary())

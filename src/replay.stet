@@ -1,42 +1,60 @@
 // The per-frame path, from a line of reports to a line of grants.
 import chip { VectorWidth }
 import ./bids { max_terminals }
-import ./engine
-import ./frame_line { FrameLine }
+import ./engine { Amounts }
+import ./frame_line
 import ./network { Network }
 import ./outcome { Outcome }
 import ./reports
 import ./rows
 import ./vector_engine { Rates }
+import ./vector_line { Layout }
 
 // The number of frames in which a terminal was starved, and in which it was capped.
 data Tally { starved: Int = 0, capped: Int = 0 }
 
+// What the vector code works out in advance. It's only used on a processor that has AVX-512, and
+// for a network whose numbers fit in 16 bits.
+data Vectors { rates: Rates, layout: Layout }
+
+fn Vectors.of(network: Network) -> Vectors? {
+  Vectors { rates: try Rates.of(network), layout: try Layout.of(network) }
+}
+
 pub type Replay {
   network: Network,
-  rates: Rates?,
+  vectors: Vectors?,
   pub readonly frames_done: Int,
   tallies: [Tally; max_terminals],
-  line: FrameLine,
 }
 
 pub fn Replay.new(network: Network, width: VectorWidth) -> Replay {
-  rates = if width is :bytes64 { Rates.of(network) } else { none }
-  Replay { network, rates, frames_done: 0, tallies: [Tally {}; max_terminals], line: FrameLine() }
+  vectors = if width is :bytes64 { Vectors.of(network) } else { none }
+  Replay { network, vectors, frames_done: 0, tallies: [Tally {}; max_terminals] }
 }
 
-// Schedules the next frame. Its grants are then in `output()`.
-pub fn Replay.run_frame(edit self, report_line: [u8]) fails reports.BadReport {
+// Schedules the next frame. Writes its line at the start of `out`, and returns the line's size.
+pub fn Replay.run_frame(edit self, report_line: [u8], edit out: [u8]) -> Size
+    fails reports.BadReport {
+  require out.size >= frame_line.max_bytes
   claim never allocates
   claim never frees
 
   requests = reports.parse(@network, report_line)
-  grants = if @rates is some(rates) {
-    rows.widen_all(rates.grant(rows.narrow_all(requests)))
-  } else {
-    engine.grant(@network, requests)
-  }
+  @frames_done += 1
+  vectors = @vectors else return @finish_frame(requests, edit out)
 
+  schedule = vectors.rates.schedule(rows.narrow_all(requests))
+  schedule.starved.for_each(slot => { @tallies[slot].starved += 1 })
+  schedule.capped.for_each(slot => { @tallies[slot].capped += 1 })
+  vectors.layout.write(edit out, @frames_done, schedule)
+}
+
+// Does without the vector code.
+fn Replay.finish_frame(edit self, requests: Amounts, edit out: [u8]) -> Size {
+  require out.size >= frame_line.max_bytes
+
+  grants = engine.grant(@network, requests)
   var outcomes = [Outcome.satisfied; max_terminals]
   for slot, terminal in @network.terminals() {
     outcomes[slot] = Outcome.of(terminal, requests[slot], grants[slot])
@@ -44,11 +62,8 @@ pub fn Replay.run_frame(edit self, report_line: [u8]) fails reports.BadReport {
     @tallies[slot].capped += Int(outcomes[slot] == :capped)
   }
 
-  @frames_done += 1
-  @line.write(@frames_done, @network, grants, outcomes)
+  frame_line.write(edit out, @frames_done, @network, grants, outcomes)
 }
-
-pub fn Replay.output(self) -> [u8] { @line.bytes() }
 
 pub fn Replay.summary(self) -> Text {
   var text = "summary frames={@frames_done}\n"

@@ -1,6 +1,14 @@
 // Compares the whole output with a model that shares no code with the program.
 import sim
 import ./config
+import ./network { Terminal }
+import ./samples
+
+fn Replay.output_for(edit self, line: [u8]) -> Text {
+  var out = [u8('?'); frame_line.max_bytes]
+  size = @run_frame(line, edit out)
+  out[..size].utf8_lossy()
+}
 
 data ModelTerminal { id: Int, assured: Int, maximum: Int, weight: Int }
 
@@ -52,8 +60,7 @@ test "a replay agrees with the model" (size: u8, spare: u8, width: VectorWidth) 
       if requests[i] > t.maximum and grants[i] == t.maximum { capped.push(t.id) }
     }
 
-    run.run_frame(words.join(" "))
-    expect run.output().utf8()
+    expect run.output_for(words.join(" "))
       == "frame={frame} grants={granted.join(",")} unused={capacity - grants.sum()} "
         + "starved={listed(starved)} capped={listed(capped)}\n"
     all_starved += starved
@@ -70,3 +77,25 @@ test "a replay agrees with the model" (size: u8, spare: u8, width: VectorWidth) 
 }
 
 fn listed(ids: [Int]) -> Text { ids.map(id => "{id}").join(",") }
+
+fn expect_same_output(network: Network, lines: [Text]) {
+  var fast = Replay(network, :bytes64), general = Replay(network, :bytes16)
+  expect fast.vectors is not none and general.vectors is none
+  for line in lines { expect fast.output_for(line) == general.output_for(line) }
+  expect fast.summary() == general.summary()
+}
+
+test "the vector code writes what the general code does" (_run: u8) {
+  network = samples.any_network()
+  expect_same_output(network, List.filled_by(6, _ => samples.any_line(network)))
+}
+
+test "grants of every length are written in full" {
+  terminals = List.filled_by(max_terminals, slot => {
+    Terminal { id: u32(65_407 + slot), assured: 0, maximum: 65_535, weight: 1 }
+  })
+
+  sizes = [0, 9, 10, 99, 100, 999, 1000, 9999, 10_000, 10_001, 60_606, 65_534, 65_535]
+  id = each(65_407, 65_411, 65_412, 65_534)
+  expect_same_output(Network(65_534, terminals), sizes.map(units => "{id}:{units}"))
+}

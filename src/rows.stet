@@ -2,7 +2,7 @@
 import masks
 import ./bids { Units, max_terminals }
 import ./engine { Amounts }
-import ./network { Network, Terminal }
+import ./network { Network, Slot, Terminal }
 
 pub const row_size = 32
 pub const row_count = max_terminals / row_size
@@ -48,4 +48,27 @@ pub fn widen_all(rows: Rows) -> Amounts {
   }
 
   amounts
+}
+
+// A bit for each terminal.
+pub data SlotSet { words: [u64; 2] }
+
+pub inline fn SlotSet.of(has: fn(RowNumber, masks.Lane32) -> Bool) -> SlotSet {
+  var words = [u64(0); 2]
+  for r in 0..row_count {
+    words[r / 2] |= u64(masks.bitmask_x32(k => has(r, k))) << (r % 2 * row_size)
+  }
+
+  SlotSet { words }
+}
+
+// Visits the slots in order.
+pub inline fn SlotSet.for_each(self, visit: fn(Slot)) {
+  for w in 0..2 {
+    var rest = @words[w]
+    while rest != 0 {
+      visit(64 * w + masks.first_set_bit(rest))
+      rest = masks.clear_first_set_bit(rest)
+    }
+  }
 }

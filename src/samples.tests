@@ -43,3 +43,15 @@ pub fn any_requests(network: Network) -> Amounts {
 
   requests
 }
+
+// Returns a line of reports in order of id, from which some terminals are missing.
+pub fn any_line(network: Network) -> Text {
+  requests = any_requests(network)
+  percent_reporting = sim.one_of([3, 50, 90, 100])
+  var words = List<Text>()
+  for slot, terminal in network.terminals() {
+    if Sim.below(100) < percent_reporting { words.push("{terminal.id}:{requests[slot]}") }
+  }
+
+  words.join(" ")
+}

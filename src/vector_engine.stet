@@ -9,7 +9,7 @@ import cpu/simd
 import cpu/simd512
 import ./engine { Amounts }
 import ./network { Network }
-import ./rows { Row, Rows, narrow, row_count, row_size, too_large }
+import ./rows { Rows, SlotSet, narrow, row_count, row_size, too_large }
 
 // A number of rounds in fixed point, with 16 bits for the fraction.
 type Level = u32
@@ -47,15 +47,26 @@ pub fn grant(network: Network, requests: Amounts) -> Amounts {
   tested claim same as engine.grant
 
   rates = Rates.of(network) else return engine.grant(network, requests)
-  rows.widen_all(rates.grant(rows.narrow_all(requests)))
+  rows.widen_all(rates.schedule(rows.narrow_all(requests)).grants)
 }
 
-pub simd fn Rates.grant(self, requests: Rows) -> Rows {
+pub data Schedule { grants: Rows, unused: u16, starved: SlotSet, capped: SlotSet }
+
+pub simd fn Rates.schedule(self, requests: Rows) -> Schedule {
   simd512.enable()
 
   usable = rows.filled_by((r, k) => min(requests[r][k], @maximum[r][k]))
-  if total(usable) <= @capacity { return usable }
+  demand = total(usable)
+  grants = if demand <= @capacity { usable } else { @fill_frame(usable) }
+  Schedule {
+    grants,
+    unused: @capacity - min(demand, @capacity),
+    starved: SlotSet.of((r, k) => grants[r][k] < usable[r][k]),
+    capped: SlotSet.of((r, k) => (grants[r][k] == usable[r][k]) & (usable[r][k] < requests[r][k])),
+  }
+}
 
+inline fn Rates.fill_frame(self, usable: Rows) -> Rows {
   wanted = rows.filled_by((r, k) => usable[r][k].saturating_sub(@assured[r][k]))
   assured = rows.filled_by((r, k) => min(usable[r][k], @assured[r][k]))
   shares = @share_surplus(wanted, @capacity - total(assured))
