@@ -1,24 +1,28 @@
 // The per-frame path, from a line of reports to a line of grants.
 import chip { VectorWidth }
 import ./bids { max_terminals }
-import ./engine { Amounts }
+import ./engine
 import ./frame_line
 import ./network { Network }
 import ./outcome { Outcome }
 import ./reports
-import ./rows
 import ./vector_engine { Rates }
 import ./vector_line { Layout }
+import ./vector_reports { Parser }
 
 // The number of frames in which a terminal was starved, and in which it was capped.
 data Tally { starved: Int = 0, capped: Int = 0 }
 
 // What the vector code works out in advance. It's only used on a processor that has AVX-512, and
 // for a network whose numbers fit in 16 bits.
-data Vectors { rates: Rates, layout: Layout }
+data Vectors { parser: Parser, rates: Rates, layout: Layout }
 
 fn Vectors.of(network: Network) -> Vectors? {
-  Vectors { rates: try Rates.of(network), layout: try Layout.of(network) }
+  Vectors {
+    parser: try Parser.of(network),
+    rates: try Rates.of(network),
+    layout: try Layout.of(network),
+  }
 }
 
 pub type Replay {
@@ -40,20 +44,21 @@ pub fn Replay.run_frame(edit self, report_line: [u8], edit out: [u8]) -> Size
   claim never allocates
   claim never frees
 
-  requests = reports.parse(@network, report_line)
+  edit vectors = @vectors else return @run_generally(report_line, edit out)
+  requests =
+    vectors.parser.parse(report_line) else vector_reports.parse_generally(@network, report_line)
+  schedule = vectors.rates.schedule(requests)
   @frames_done += 1
-  vectors = @vectors else return @finish_frame(requests, edit out)
-
-  schedule = vectors.rates.schedule(rows.narrow_all(requests))
   schedule.starved.for_each(slot => { @tallies[slot].starved += 1 })
   schedule.capped.for_each(slot => { @tallies[slot].capped += 1 })
   vectors.layout.write(edit out, @frames_done, schedule)
 }
 
-// Does without the vector code.
-fn Replay.finish_frame(edit self, requests: Amounts, edit out: [u8]) -> Size {
+fn Replay.run_generally(edit self, report_line: [u8], edit out: [u8]) -> Size
+    fails reports.BadReport {
   require out.size >= frame_line.max_bytes
 
+  requests = reports.parse(@network, report_line)
   grants = engine.grant(@network, requests)
   var outcomes = [Outcome.satisfied; max_terminals]
   for slot, terminal in @network.terminals() {
@@ -62,6 +67,7 @@ fn Replay.finish_frame(edit self, requests: Amounts, edit out: [u8]) -> Size {
     @tallies[slot].capped += Int(outcomes[slot] == :capped)
   }
 
+  @frames_done += 1
   frame_line.write(edit out, @frames_done, @network, grants, outcomes)
 }
 
