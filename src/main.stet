@@ -3,16 +3,23 @@
 // Exits with 1 for a bad frame, and with 2 for a bad command line, a configuration that's refused,
 // input that can't be read or output that can't be written.
 import cli
+import cores
 import io
 import system
 import ./config
+import ./file_replay
 import ./frame_line
 import ./network { Network }
 import ./pacer { Pacer, Period }
-import ./replay { Replay }
-import ./reports
+import ./replay { BadFrame, Replay }
 
 const default_period = 125us
+
+// A smaller file is done before other cores could be started.
+const min_parallel_bytes = 256 * 1024
+
+// Only one core can write at a time, and this many keep it busy.
+const max_cores = 8
 
 // Turns each frame's queue reports into upstream grants. Each line of standard input is one frame,
 // such as `1:300 7:45`, where terminal 1 requests 300 units and terminal 7 requests 45.
@@ -24,18 +31,23 @@ data Options {
 
 Options is cli.Cli { config as "CONFIG", period as "--period TIME" }
 
-type BadFrame { number: Int, report: reports.BadReport }
-
 fn replay_input(network: Network, period: Period?) {
-  var run = Replay(network, Chip.vector_width()), pacing = period.map(time => Pacer(time))
-  var out = [u8(0); frame_line.max_bytes]
+  var run = Replay(network, Chip.vector_width())
+  size = io.stdin().size() else 0  // A pipe or a terminal has none.
+  if period is none and size > min_parallel_bytes and io.open_stdin() is some(file) {
+    file_replay.run(file, size, run, file_replay.Plan { cores: min(cores.count(), max_cores) })
+  } else {
+    replay_lines(edit run, period)
+  }
+}
+
+// Prints each frame's grants before it waits for the next frame's reports.
+fn replay_lines(edit run: Replay, period: Period?) {
+  var pacing = period.map(time => Pacer(time)), out = [u8(0); frame_line.max_bytes]
   io.with_stdout(print => {
     // A Reader reuses its buffer, where io.each_stdin_line would allocate for each read.
     io.stdin().each_line(line => {
-      size = run.run_frame(line, edit out) catch report {
-        fail BadFrame { number: run.frames_done + 1, report }
-      }
-
+      size = run.run_frame(line, edit out)
       if edit pacing is some(paced) { paced.wait() }
       print(out[..size])
     })

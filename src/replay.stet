@@ -28,7 +28,7 @@ fn Vectors.of(network: Network) -> Vectors? {
 pub type Replay {
   network: Network,
   vectors: Vectors?,
-  pub readonly frames_done: Int,
+  frames_done: Int,
   tallies: [Tally; max_terminals],
 }
 
@@ -37,18 +37,25 @@ pub fn Replay.new(network: Network, width: VectorWidth) -> Replay {
   Replay { network, vectors, frames_done: 0, tallies: [Tally {}; max_terminals] }
 }
 
+pub data BadFrame { number: Int, report: reports.BadReport }
+
 // Schedules the next frame. Writes its line at the start of `out`, and returns the line's size.
-pub fn Replay.run_frame(edit self, report_line: [u8], edit out: [u8]) -> Size
-    fails reports.BadReport {
+pub fn Replay.run_frame(edit self, report_line: [u8], edit out: [u8]) -> Size fails BadFrame {
   require out.size >= frame_line.max_bytes
   claim never allocates
   claim never frees
 
+  @frames_done += 1
+  @run_in_vectors(report_line, edit out) catch report {
+    fail BadFrame { number: @frames_done, report }
+  }
+}
+
+inline fn Replay.run_in_vectors(edit self, report_line: [u8], edit out: [u8]) -> Size {
   edit vectors = @vectors else return @run_generally(report_line, edit out)
   requests =
     vectors.parser.parse(report_line) else vector_reports.parse_generally(@network, report_line)
   schedule = vectors.rates.schedule(requests)
-  @frames_done += 1
   schedule.starved.for_each(slot => { @tallies[slot].starved += 1 })
   schedule.capped.for_each(slot => { @tallies[slot].capped += 1 })
   vectors.layout.write(edit out, @frames_done, schedule)
@@ -67,8 +74,19 @@ fn Replay.run_generally(edit self, report_line: [u8], edit out: [u8]) -> Size
     @tallies[slot].capped += Int(outcomes[slot] == :capped)
   }
 
-  @frames_done += 1
   frame_line.write(edit out, @frames_done, @network, grants, outcomes)
+}
+
+// Goes on from a later place in the recording, when other cores have the frames in between.
+pub fn Replay.resume_after(edit self, frames: Int) { @frames_done = frames }
+
+// Takes in what another core has counted.
+pub fn Replay.add_tallies(edit self, other: Replay) {
+  @frames_done = max(@frames_done, other.frames_done)
+  for slot, tally in other.tallies {
+    @tallies[slot].starved += tally.starved
+    @tallies[slot].capped += tally.capped
+  }
 }
 
 pub fn Replay.summary(self) -> Text {

@@ -1,0 +1,182 @@
+// Replays a file on several cores.
+//
+// The file is cut into blocks, which are dealt out to the cores in rotation. Each core reads,
+// schedules and writes its own blocks, so their bytes stay in its cache. The cores take turns only
+// to hand something on to the next block, and to write.
+import cores
+import io
+import masks
+import ./frame_line
+import ./replay { BadFrame, Replay }
+import ./turns { Turn }
+
+pub type BlockBytes = Int where 1 <= it <= 1 << 30
+
+pub data Plan {
+  cores: Int where 1 <= it <= 256,
+  block_bytes: BlockBytes = 64 * 1024,
+
+  // Writes end at multiples of this. A file then gets large pages, which are quicker to fill.
+  write_unit: BlockBytes = 32 * 1024,
+
+  // A turn usually comes sooner than a sleeping core could be woken.
+  looks_before_sleep: Size = 4000,
+}
+
+locked port NumberingTurn = Turn
+locked port TrimmingTurn = Turn
+locked port WritingTurn = Turn
+locked port Progress = InputSoFar
+locked port Leftover = OutputSoFar
+
+// Writes the grants and the summary for the file's first `size` bytes. After a failure, the frames
+// before it have been written.
+pub fn run(file: io.File, size: Size, start: Replay, plan: Plan) fails BadFrame | io.Error {
+  block_count = size.ceil_div(plan.block_bytes)
+  with NumberingTurn = Turn(), TrimmingTurn = Turn(), WritingTurn = Turn() {
+    with Progress = InputSoFar { total: start }, Leftover = OutputSoFar {} {
+      cores.each(plan.cores, core => {
+        var worker = Worker(start, plan)
+        for block in core..block_count by plan.cores { worker.replay_block(file, size, block) }
+        Progress.add_tallies(worker.run)
+      }) catch turns.Canceled(_) {
+        fail file.error(:canceled)
+      }
+
+      io.with_stdout(print => print(Progress.summary()))
+    }
+  }
+}
+
+port type InputSoFar { total: Replay, frames: Int = 0, unfinished_line: List<u8> = [] }
+
+// Takes in a block that has `frames` line ends, followed by `rest`. Puts the beginning of its first
+// line in `line`, and returns the number of frames before it.
+pub fn InputSoFar.add_block(edit self, frames: Int, rest: [u8], edit line: List<u8>) -> Int {
+  line.clear()
+  if frames > 0 { swap(edit line, edit @unfinished_line) }
+  @unfinished_line.extend(rest)
+  replace(edit @frames, @frames + frames)
+}
+
+pub fn InputSoFar.add_tallies(edit self, part: Replay) { @total.add_tallies(part) }
+
+pub fn InputSoFar.summary(self) -> Text { @total.summary() }
+
+port type OutputSoFar { unwritten: List<u8> = [] }
+
+// Copies what's unwritten into the room before `start`, and keeps what follows the last whole unit.
+// Returns the range of `output` to write.
+pub fn OutputSoFar.trim(
+  edit self,
+  edit output: [u8],
+  start: Size,
+  unit: BlockBytes,
+) -> (Size, Size) {
+  from = start - @unwritten.size
+  to = output.size - (output.size - from) % unit
+  output[from..start].copy_from(@unwritten)
+  @unwritten.clear()
+  @unwritten.extend(output[to..])
+  (from, to)
+}
+
+// The new lines in `output` are from `plan.write_unit` to `output_end`.
+type Worker {
+  plan: Plan,
+  run: Replay,
+  input: List<u8>,
+  line_ends: List<u32> = [],
+  first_line: List<u8> = [],
+  output: List<u8>,
+  output_end: Size,
+}
+
+// If a block's output is over half as long again as its input, it's written in several parts.
+fn Worker.new(run: Replay, plan: Plan) -> Worker {
+  Worker {
+    plan,
+    run,
+    input: List.filled(plan.block_bytes + 1, 0),
+    output: List.filled(plan.write_unit + plan.block_bytes * 3 / 2 + frame_line.max_bytes, 0),
+    output_end: plan.write_unit,
+  }
+}
+
+fn Worker.replay_block(edit self, file: io.File, file_size: Size, block: Size) {
+  at = block * @plan.block_bytes
+  size = min(@plan.block_bytes, file_size - at)
+  is_last = at + size == file_size
+  @run_frames(block, @read_block(file, at, size, is_last)) catch e {
+    // A failure waits for its turn and keeps it, so the earliest in the file is the one reported.
+    @write_output(block, 1, ends_turn: false)
+    fail e
+  }
+
+  @write_output(block, if is_last { 1 } else { @plan.write_unit }, ends_turn: true)
+}
+
+// Returns the number of bytes in `input`. The file's last line is given an ending if it has none.
+fn Worker.read_block(edit self, file: io.File, at: Size, size: Size, is_last: Bool) -> Size {
+  if file.read_at(at, edit @input[..size]) < size { fail file.error(:busy) }
+  if not is_last or @input[size - 1] == '\n' { return size }
+
+  @input[size] = '\n'
+  size + 1
+}
+
+fn Worker.run_frames(edit self, block: Size, size: Size) {
+  find_line_ends(@input[..size], edit @line_ends)
+  rest_start = if @line_ends.last() is some(end) { Int(end) + 1 } else { 0 }
+
+  turns.wait(NumberingTurn, block, @plan.looks_before_sleep)
+  earlier = Progress.add_block(@line_ends.size, @input[rest_start..size], edit @first_line)
+  NumberingTurn.pass()
+  @run.resume_after(earlier)
+
+  first_end = @line_ends.first() else return
+  @first_line.extend(@input[..first_end])
+  first = if earlier == 0 { without_byte_order_mark(@first_line) } else { @first_line[..] }
+  @output_end += @run.run_frame(first, edit @output[@output_end..])
+
+  for i in 1..@line_ends.size {
+    if @output.size - @output_end < frame_line.max_bytes {
+      @write_output(block, @plan.write_unit, ends_turn: false)
+    }
+
+    line = @input[@line_ends[i - 1] + 1..@line_ends[i]]
+    @output_end += @run.run_frame(line, edit @output[@output_end..])
+  }
+}
+
+// Trimming has a turn of its own, so that its copying goes on while the block before is written.
+fn Worker.write_output(edit self, block: Size, unit: BlockBytes, ends_turn: Bool) {
+  end = replace(edit @output_end, @plan.write_unit)
+  turns.wait(TrimmingTurn, block, @plan.looks_before_sleep)
+  (from, to) = Leftover.trim(edit @output[..end], @plan.write_unit, unit)
+  if ends_turn { TrimmingTurn.pass() }
+
+  turns.wait(WritingTurn, block, @plan.looks_before_sleep)
+  io.with_stdout(print => print(@output[from..to]))
+  if ends_turn { WritingTurn.pass() }
+}
+
+fn without_byte_order_mark(line: [u8]) -> [u8] { line.strip_prefix("\u{feff}") else line }
+
+simd fn find_line_ends(bytes: [u8], edit ends: List<u32>) {
+  ends.clear()
+  var at: Size = 0
+  while at + 64 <= bytes.size {
+    var found = masks.bitmask_x64(k => bytes[at + k] == '\n')
+    while found != 0 {
+      ends.push(u32(at + masks.first_set_bit(found)))
+      found = masks.clear_first_set_bit(found)
+    }
+
+    at += 64
+  }
+
+  for i in at..bytes.size {
+    if bytes[i] == '\n' { ends.push(u32(i)) }
+  }
+}

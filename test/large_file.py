@@ -1,0 +1,107 @@
+#!/usr/bin/env python3
+# Runs the built program, $PROGRAM, on a file that's large enough for several cores, and compares
+# all of its output with a model's. Unlike the tests in src/, this uses real threads and, where the
+# processor has them, real vector instructions.
+import heapq
+import os
+import random
+import signal
+import subprocess
+
+CAPACITY = 4000
+TIERS = [(4, 80, 1), (12, 240, 2), (30, 600, 4), (60, 1600, 10)]
+
+rng = random.Random(1)
+terminals = {id: rng.choice(TIERS) for id in sorted(rng.sample(range(2000), 128))}
+
+
+def model_grants(requests):
+    assured = {id: min(requests.get(id, 0), tier[0]) for id, tier in terminals.items()}
+    usable = {id: min(requests.get(id, 0), tier[1]) for id, tier in terminals.items()}
+    grants, queue = dict(assured), []
+
+    def join_queue(id):
+        if grants[id] < usable[id]:
+            heapq.heappush(queue, ((grants[id] - assured[id] + 1) / terminals[id][2], id))
+
+    for id in terminals:
+        join_queue(id)
+    for _ in range(CAPACITY - sum(assured.values())):
+        if queue:
+            _, id = heapq.heappop(queue)
+            grants[id] += 1
+            join_queue(id)
+
+    starved = [id for id in terminals if grants[id] < usable[id]]
+    capped = [id for id in terminals if grants[id] == usable[id] < requests.get(id, 0)]
+    return grants, starved, capped
+
+
+def model_output(frames):
+    lines, all_starved, all_capped = [], [], []
+    for number, requests in enumerate(frames, 1):
+        grants, starved, capped = model_grants(requests)
+        lines.append(
+            f"frame={number} grants={','.join(f'{id}:{n}' for id, n in grants.items())} "
+            f"unused={CAPACITY - sum(grants.values())} "
+            f"starved={','.join(map(str, starved))} capped={','.join(map(str, capped))}\n"
+        )
+        all_starved += starved
+        all_capped += capped
+
+    lines.append(f"summary frames={len(frames)}\n")
+    for id in terminals:
+        starved, capped = all_starved.count(id), all_capped.count(id)
+        lines.append(f"summary terminal={id} starved={starved} capped={capped}\n")
+    return lines
+
+
+def any_frame():
+    reporting = [id for id in terminals if rng.random() < 0.9]
+    if rng.random() < 0.05:
+        rng.shuffle(reporting)
+    most = [0, 0, 20, 20, 20, 100, rng.choice([100, 2000, 200_000])]
+    return {id: rng.randint(0, rng.choice(most)) for id in reporting}
+
+
+def replay(lines, cores=4, stdout=subprocess.PIPE):
+    with open("frames", "w", encoding="utf-8") as file:
+        file.write("\ufeff" + "\n".join(lines))
+    with open("frames") as file:
+        return subprocess.run(
+            [os.environ["PROGRAM"], "pon.conf"],
+            stdin=file,
+            stdout=stdout,
+            stderr=subprocess.PIPE,
+            text=True,
+            env={**os.environ, "STET_CORES": str(cores)},
+        )
+
+
+with open("pon.conf", "w") as config:
+    print("capacity", CAPACITY, file=config)
+    for id, (assured, maximum, weight) in terminals.items():
+        print(f"terminal {id} assured {assured} maximum {maximum} weight {weight}", file=config)
+
+# The idle frames overflow a block's output, and the padded line spans several blocks.
+frames = [any_frame() for _ in range(700)] + [{}] * 1000 + [any_frame() for _ in range(700)]
+lines = [" ".join(f"{id}:{n}" for id, n in frame.items()) for frame in frames]
+lines[300] = lines[300].replace(" ", " " * 5000)
+expected = model_output(frames)
+
+for cores in [1, 2, 4, 8]:
+    run = replay(lines, cores)
+    assert (run.returncode, run.stdout, run.stderr) == (0, "".join(expected), "")
+
+run = replay(lines[:1900] + ["2000:1"] + lines[:100] + ["nonsense"] + lines)
+assert (run.returncode, run.stdout) == (1, "".join(expected[:1900]))
+assert run.stderr == "grants: frame 1901: terminal 2000 isn't in the configuration\n"
+
+with open("/dev/full", "w") as full:
+    run = replay(lines, stdout=full)
+assert (run.returncode, run.stderr) == (2, "grants: standard output: the disk is full\n")
+
+reader, writer = os.pipe()
+os.close(reader)
+run = replay(lines, stdout=writer)
+assert (run.returncode, run.stderr) == (-signal.SIGPIPE, "")
