@@ -1,5 +1,5 @@
 // Why a terminal got less than it asked for.
-import ./bids { Units }
+import ./bids { Units, max_terminals }
 import ./network { Terminal }
 
 pub type Outcome =
@@ -15,6 +15,12 @@ pub fn Outcome.of(terminal: Terminal, requested: Units, granted: Units) -> Outco
   } else {
     :starved
   }
+}
+
+// For each terminal, the number of frames in which it was starved, and in which it was capped.
+pub data Tallies {
+  starved: [Int; max_terminals] = [0; max_terminals],
+  capped: [Int; max_terminals] = [0; max_terminals],
 }
 
 test "a terminal is capped only if its maximum is what held it back" {

@@ -4,14 +4,11 @@ import ./bids { max_terminals }
 import ./engine
 import ./frame_line
 import ./network { Network }
-import ./outcome { Outcome }
+import ./outcome { Outcome, Tallies }
 import ./reports
 import ./vector_engine { Rates }
 import ./vector_line { Layout }
 import ./vector_reports { Parser }
-
-// The number of frames in which a terminal was starved, and in which it was capped.
-data Tally { starved: Int = 0, capped: Int = 0 }
 
 // What the vector code works out in advance. It's only used on a processor that has AVX-512, and
 // for a network whose numbers fit in 16 bits.
@@ -25,16 +22,11 @@ fn Vectors.of(network: Network) -> Vectors? {
   }
 }
 
-pub type Replay {
-  network: Network,
-  vectors: Vectors?,
-  frames_done: Int,
-  tallies: [Tally; max_terminals],
-}
+pub type Replay { network: Network, vectors: Vectors?, frames_done: Int, tallies: Tallies }
 
 pub fn Replay.new(network: Network, width: VectorWidth) -> Replay {
   vectors = if width is :bytes64 { Vectors.of(network) } else { none }
-  Replay { network, vectors, frames_done: 0, tallies: [Tally {}; max_terminals] }
+  Replay { network, vectors, frames_done: 0, tallies: Tallies {} }
 }
 
 pub data BadFrame { number: Int, report: reports.BadReport }
@@ -56,9 +48,7 @@ inline fn Replay.run_in_vectors(edit self, report_line: [u8], edit out: [u8]) ->
   requests =
     vectors.parser.parse(report_line) else vector_reports.parse_generally(@network, report_line)
   schedule = vectors.rates.schedule(requests)
-  schedule.starved.for_each(slot => { @tallies[slot].starved += 1 })
-  schedule.capped.for_each(slot => { @tallies[slot].capped += 1 })
-  vectors.layout.write(edit out, @frames_done, schedule)
+  vectors.layout.write(edit out, @frames_done, schedule, edit @tallies)
 }
 
 fn Replay.run_generally(edit self, report_line: [u8], edit out: [u8]) -> Size
@@ -70,8 +60,8 @@ fn Replay.run_generally(edit self, report_line: [u8], edit out: [u8]) -> Size
   var outcomes = [Outcome.satisfied; max_terminals]
   for slot, terminal in @network.terminals() {
     outcomes[slot] = Outcome.of(terminal, requests[slot], grants[slot])
-    @tallies[slot].starved += Int(outcomes[slot] == :starved)
-    @tallies[slot].capped += Int(outcomes[slot] == :capped)
+    @tallies.starved[slot] += Int(outcomes[slot] == :starved)
+    @tallies.capped[slot] += Int(outcomes[slot] == :capped)
   }
 
   frame_line.write(edit out, @frames_done, @network, grants, outcomes)
@@ -83,17 +73,17 @@ pub fn Replay.resume_after(edit self, frames: Int) { @frames_done = frames }
 // Takes in what another core has counted.
 pub fn Replay.add_tallies(edit self, other: Replay) {
   @frames_done = max(@frames_done, other.frames_done)
-  for slot, tally in other.tallies {
-    @tallies[slot].starved += tally.starved
-    @tallies[slot].capped += tally.capped
+  for slot in 0..max_terminals {
+    @tallies.starved[slot] += other.tallies.starved[slot]
+    @tallies.capped[slot] += other.tallies.capped[slot]
   }
 }
 
 pub fn Replay.summary(self) -> Text {
   var text = "summary frames={@frames_done}\n"
   for slot, terminal in @network.terminals() {
-    tally = @tallies[slot]
-    text.add("summary terminal={terminal.id} starved={tally.starved} capped={tally.capped}\n")
+    (starved, capped) = (@tallies.starved[slot], @tallies.capped[slot])
+    text.add("summary terminal={terminal.id} starved={starved} capped={capped}\n")
   }
 
   text

@@ -18,6 +18,8 @@ pub const all_zero: Rows = [[0; row_size]; row_count]
 
 pub inline fn narrow(amount: Units) -> u16 { u16(min(amount, too_large)) }
 
+pub inline fn high_product(a: u16, b: u16) -> u16 { u16((u32(a) * u32(b)) >> 16) }
+
 pub inline fn filled_by(lane: fn(RowNumber, masks.Lane32) -> u16) -> Rows {
   var rows = all_zero
   for r in 0..row_count {

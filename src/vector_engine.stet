@@ -9,7 +9,7 @@ import cpu/simd
 import cpu/simd512
 import ./engine { Amounts }
 import ./network { Network }
-import ./rows { Rows, SlotSet, narrow, row_count, row_size, too_large }
+import ./rows { Rows, SlotSet, high_product, narrow, row_count, row_size, too_large }
 
 // A number of rounds in fixed point, with 16 bits for the fraction.
 type Level = u32
@@ -82,14 +82,15 @@ inline fn Rates.share_surplus(self, wanted: Rows, surplus: u16) -> Rows {
   loop {
     level: Level = (u32(rest) << 16) / total_weight
     (rounds, fraction) = (u16(level >> 16), u16(level & 0xffff))
-    this_round = rows.filled_by((r, k) => u16((u32(fraction) * u32(weights[r][k])) >> 16))
-    offers = rows.filled_by((r, k) => rounds * weights[r][k] + this_round[r][k])
+    this_round = rows.filled_by((r, k) => high_product(fraction, weights[r][k]))
+    offers = rows.filled_by((r, k) => multiply_add(rounds, weights[r][k], this_round[r][k]))
     weights = rows.filled_by((r, k) => if offers[r][k] < wanted[r][k] { weights[r][k] } else { 0 })
     shares = rows.filled_by((r, k) => if weights[r][k] > 0 { offers[r][k] } else { wanted[r][k] })
 
     remaining_weight = total(weights)
     if remaining_weight == total_weight {
-      next_due = rows.filled_by((r, k) => (this_round[r][k] + 1) * @periods[r][k])
+      next_due =
+        rows.filled_by((r, k) => multiply_add(this_round[r][k], @periods[r][k], @periods[r][k]))
       return @hand_out(surplus - total(shares), wanted, shares, next_due)
     }
 
@@ -111,7 +112,8 @@ inline fn Rates.hand_out(self, units: u16, wanted: Rows, start: Rows, first_due:
       winners = u32(simd.deposit_bits((u64(1) << count) - 1, tied))
       left -= count
       for k in 0..row_size {
-        shares[r][k] += if (winners >> k) & 1 != 0 { 1 } else { 0 }
+        wins = ((winners >> k) & 1 != 0) & (shares[r][k] < wanted[r][k])
+        shares[r][k] = if wins { shares[r][k] + 1 } else { shares[r][k] }
         due[r][k] = if due[r][k] == now { now.saturating_add(@periods[r][k]) } else { due[r][k] }
       }
     }
@@ -120,14 +122,19 @@ inline fn Rates.hand_out(self, units: u16, wanted: Rows, start: Rows, first_due:
   shares
 }
 
-// Returns the sum, or `too_large`.
+// Returns a * b + c, or `too_large`. `saturating_mul` would widen the lanes.
+inline fn multiply_add(a: u16, b: u16, c: u16) -> u16 {
+  if high_product(a, b) == 0 { (a *% b).saturating_add(c) } else { too_large }
+}
+
+// Returns the sum, or `too_large`. The loops are separate so that only one row is widened.
 inline fn total(amounts: Rows) -> u16 {
-  var sum: u32 = 0
-  for k in 0..row_size {
-    low = amounts[0][k].saturating_add(amounts[1][k])
-    sum += low.saturating_add(amounts[2][k].saturating_add(amounts[3][k]))
+  var columns = copy amounts[0], sum: u32 = 0
+  for r in 1..row_count {
+    for k in 0..row_size { columns[k] = columns[k].saturating_add(amounts[r][k]) }
   }
 
+  for k in 0..row_size { sum += columns[k] }
   narrow(sum)
 }
 

@@ -7,6 +7,7 @@ import cpu/simd512
 import ./bids { max_terminals }
 import ./frame_line { put, put_number }
 import ./network { Network, Slot }
+import ./outcome { Tallies }
 import ./rows { Rows, SlotSet, row_count, row_size, too_large }
 import ./vector_engine { Schedule }
 
@@ -73,7 +74,15 @@ pub fn Layout.of(network: Network) -> Layout? {
 }
 
 // Returns the size of the line, which is at the start of `out`. It may overwrite what follows.
-pub simd fn Layout.write(self, edit out: [u8], frame_number: Int, schedule: Schedule) -> Size {
+// It also counts the terminals that it lists, since visiting them is most of the cost of either
+// job.
+pub simd fn Layout.write(
+  self,
+  edit out: [u8],
+  frame_number: Int,
+  schedule: Schedule,
+  edit tallies: Tallies,
+) -> Size {
   require out.size >= frame_line.max_bytes
 
   simd512.enable()
@@ -88,9 +97,9 @@ pub simd fn Layout.write(self, edit out: [u8], frame_number: Int, schedule: Sche
   put(edit out, edit at, " unused=")
   put_number(edit out, edit at, schedule.unused)
   put(edit out, edit at, " starved=")
-  @put_ids(edit out, edit at, schedule.starved)
+  @put_ids(edit out, edit at, schedule.starved, edit tallies.starved)
   put(edit out, edit at, " capped=")
-  @put_ids(edit out, edit at, schedule.capped)
+  @put_ids(edit out, edit at, schedule.capped, edit tallies.capped)
   put(edit out, edit at, "\n")
   at
 }
@@ -107,9 +116,10 @@ inline fn Digits.of(grants: Rows) -> Digits {
   for r in 0..row_count {
     for k in 0..row_size {
       (grant, at) = (grants[r][k], 2 * (r * row_size + k))
-      (hundreds, top) = (grant / 100, grant / 10_000)
-      digits.ones.store_le16(at, two_digits(grant % 100, grant >= 10, true))
-      digits.hundreds.store_le16(at, two_digits(hundreds % 100, grant >= 1000, grant >= 100))
+      hundreds = grant / 4 / 25  // This takes fewer instructions than dividing by 100.
+      top = hundreds / 4 / 25
+      digits.ones.store_le16(at, two_digits(grant - hundreds * 100, grant >= 10, true))
+      digits.hundreds.store_le16(at, two_digits(hundreds - top * 100, grant >= 1000, grant >= 100))
       digits.ten_thousands.store_le16(at, if top > 0 { top | '0' } else { 0 })
     }
   }
@@ -119,7 +129,8 @@ inline fn Digits.of(grants: Rows) -> Digits {
 
 inline fn two_digits(number: u16, shows_first: Bool, shows_second: Bool) -> u16 {
   zeros: u16 = if shows_first { 0x3030 } else if shows_second { 0x3000 } else { 0 }
-  (number / 10) | ((number % 10) << 8) | zeros
+  tens = rows.high_product(number, 6554)  // This divides a number below 100 by 10.
+  tens | ((number - tens * 10) << 8) | zeros
 }
 
 inline fn put_piece(edit out: [u8], edit at: Size, piece: Piece, digits: Digits) {
@@ -136,11 +147,18 @@ inline fn put_piece(edit out: [u8], edit at: Size, piece: Piece, digits: Digits)
   at += kept.count_ones()
 }
 
-inline fn Layout.put_ids(self, edit out: [u8], edit at: Size, listed: SlotSet) {
+inline fn Layout.put_ids(
+  self,
+  edit out: [u8],
+  edit at: Size,
+  listed: SlotSet,
+  edit tally: [Int; max_terminals],
+) {
   start = at
   listed.for_each(slot => {
     out.store_le64(at, @labels[slot].text)
     at += @labels[slot].size
+    tally[slot] += 1
   })
 
   at = max(start, at - 1)  // Drops the last comma.

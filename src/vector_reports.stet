@@ -97,14 +97,13 @@ inline fn read_numbers(window: Window, earlier: Size) -> (Row, Size)? {
   after_1 = is_digit <<% 1
   after_3 = after_1 & (after_1 <<% 1) & (after_1 <<% 2)
   after_5 = after_3 & (after_3 <<% 2)
-  after_6 = after_3 & (after_3 <<% 3)
 
   // Colons and spaces have to take turns.
   id_ends = simd.deposit_bits(u64(0x5555_5555) << (earlier & 1), ends)
   colons = masks.bitmask_x64(k => window[k] == ':')
   spaces = masks.bitmask_x64(k => window[k] == ' ')
   well_ended = (id_ends & colons) | (~id_ends & spaces)
-  if ends & ~(well_ended & after_1 & ~after_6) != 0 { return none }
+  if ends & ~(well_ended & after_1) != 0 { return none }
 
   // A separator counts as 0, so only whole pairs of digits have to be left out of a short number.
   var digits = [Digit(0); window_bytes]
@@ -115,19 +114,20 @@ inline fn read_numbers(window: Window, earlier: Size) -> (Row, Size)? {
   end_positions = simd512.permute_u8x64(simd512.compress_u8x64(positions, ends), each_twice)
   ones = pairs_before(digits, end_positions, 0)
   hundreds = pairs_before(digits, end_positions, 2)
-  ten_thousands = pairs_before(digits, end_positions, 4)
-
-  has_3 = u32(simd.extract_bits(after_3, ends))
-  has_5 = u32(simd.extract_bits(after_5, ends))
+  has_3 = simd.extract_bits(after_3, ends)
   var numbers = [u16(0); row_size]
   for k in 0..row_size {
-    middle = if (has_3 >> k) & 1 != 0 { hundreds[k] } else { 0 }
+    numbers[k] = ones[k] + if (has_3 >> k) & 1 != 0 { hundreds[k] * 100 } else { 0 }
+  }
+
+  if ends & after_5 == 0 { return (numbers, count) }
+  if ends & after_5 & (after_5 <<% 1) != 0 { return none }
+
+  ten_thousands = pairs_before(digits, end_positions, 4)
+  has_5 = simd.extract_bits(after_5, ends)
+  for k in 0..row_size {
     top = if (has_5 >> k) & 1 != 0 { ten_thousands[k] } else { 0 }
-    numbers[k] = if top > 6 {
-      too_large
-    } else {
-      (top * 10_000).saturating_add(middle * 100 + ones[k])
-    }
+    numbers[k] = if top > 6 { too_large } else { numbers[k].saturating_add(top * 10_000) }
   }
 
   (numbers, count)
