@@ -14,13 +14,13 @@ pub type BlockBytes = Int where 1 <= it <= 1 << 30
 
 pub data Plan {
   cores: Int where 1 <= it <= 256,
-  block_bytes: BlockBytes = 64 * 1024,
+  block_bytes: BlockBytes = 256 * 1024,
 
   // Writes end at multiples of this. A file then gets large pages, which are quicker to fill.
-  write_unit: BlockBytes = 32 * 1024,
+  write_unit: BlockBytes = 64 * 1024,
 
   // A turn usually comes sooner than a sleeping core could be woken.
-  looks_before_sleep: Size = 4000,
+  looks_before_sleep: Size = 20_000,
 }
 
 locked port NumberingTurn = Turn
@@ -81,26 +81,24 @@ pub fn OutputSoFar.trim(
   (from, to)
 }
 
-// The new lines in `output` are from `plan.write_unit` to `output_end`.
+// One buffer has a block's input and its output. It begins with `plan.write_unit` bytes of room for
+// what the block before left unwritten. The output follows, up to `output_end`, and grows over the
+// part of the input that has been used. If it catches up with the rest, it's written in parts.
 type Worker {
   plan: Plan,
   run: Replay,
-  input: List<u8>,
+  buffer: List<u8>,
+  input_start: Size,
+  output_end: Size,
   line_ends: List<u32> = [],
   first_line: List<u8> = [],
-  output: List<u8>,
-  output_end: Size,
 }
 
-// If a block's output is over half as long again as its input, it's written in several parts.
 fn Worker.new(run: Replay, plan: Plan) -> Worker {
-  Worker {
-    plan,
-    run,
-    input: List.filled(plan.block_bytes + 1, 0),
-    output: List.filled(plan.write_unit + plan.block_bytes * 3 / 2 + frame_line.max_bytes, 0),
-    output_end: plan.write_unit,
-  }
+  // A busy frame's output is about a quarter longer than its input.
+  input_start = plan.write_unit + frame_line.max_bytes + plan.block_bytes / 3
+  buffer = List.filled(input_start + plan.block_bytes + 1, u8(0))
+  Worker { plan, run, buffer, input_start, output_end: plan.write_unit }
 }
 
 fn Worker.replay_block(edit self, file: io.File, file_size: Size, block: Size) {
@@ -116,36 +114,38 @@ fn Worker.replay_block(edit self, file: io.File, file_size: Size, block: Size) {
   @write_output(block, if is_last { 1 } else { @plan.write_unit }, ends_turn: true)
 }
 
-// Returns the number of bytes in `input`. The file's last line is given an ending if it has none.
+// Returns the size of the input. The file's last line is given an ending if it has none.
 fn Worker.read_block(edit self, file: io.File, at: Size, size: Size, is_last: Bool) -> Size {
-  if file.read_at(at, edit @input[..size]) < size { fail file.error(:busy) }
-  if not is_last or @input[size - 1] == '\n' { return size }
+  edit input = @buffer[@input_start..]
+  if file.read_at(at, edit input[..size]) < size { fail file.error(:busy) }
+  if not is_last or input[size - 1] == '\n' { return size }
 
-  @input[size] = '\n'
+  input[size] = '\n'
   size + 1
 }
 
 fn Worker.run_frames(edit self, block: Size, size: Size) {
-  find_line_ends(@input[..size], edit @line_ends)
-  rest_start = if @line_ends.last() is some(end) { Int(end) + 1 } else { 0 }
+  input = @buffer[@input_start..][..size]
+  find_line_ends(input, edit @line_ends)
+  rest = if @line_ends.last() is some(end) { input[end + 1..] } else { input }
 
   turns.wait(NumberingTurn, block, @plan.looks_before_sleep)
-  earlier = Progress.add_block(@line_ends.size, @input[rest_start..size], edit @first_line)
+  earlier = Progress.add_block(@line_ends.size, rest, edit @first_line)
   NumberingTurn.pass()
   @run.resume_after(earlier)
 
   first_end = @line_ends.first() else return
-  @first_line.extend(@input[..first_end])
+  @first_line.extend(input[..first_end])
   first = if earlier == 0 { without_byte_order_mark(@first_line) } else { @first_line[..] }
-  @output_end += @run.run_frame(first, edit @output[@output_end..])
+  @output_end += @run.run_frame(first, edit @buffer[@output_end..@input_start])
 
   for i in 1..@line_ends.size {
-    if @output.size - @output_end < frame_line.max_bytes {
+    (start, end) = (@input_start + @line_ends[i - 1] + 1, @input_start + @line_ends[i])
+    if start - @output_end < frame_line.max_bytes {
       @write_output(block, @plan.write_unit, ends_turn: false)
     }
 
-    line = @input[@line_ends[i - 1] + 1..@line_ends[i]]
-    @output_end += @run.run_frame(line, edit @output[@output_end..])
+    @output_end += @run.run_frame(@buffer[start..end], edit @buffer[@output_end..start])
   }
 }
 
@@ -153,11 +153,11 @@ fn Worker.run_frames(edit self, block: Size, size: Size) {
 fn Worker.write_output(edit self, block: Size, unit: BlockBytes, ends_turn: Bool) {
   end = replace(edit @output_end, @plan.write_unit)
   turns.wait(TrimmingTurn, block, @plan.looks_before_sleep)
-  (from, to) = Leftover.trim(edit @output[..end], @plan.write_unit, unit)
+  (from, to) = Leftover.trim(edit @buffer[..end], @plan.write_unit, unit)
   if ends_turn { TrimmingTurn.pass() }
 
   turns.wait(WritingTurn, block, @plan.looks_before_sleep)
-  io.with_stdout(print => print(@output[from..to]))
+  io.with_stdout(print => print(@buffer[from..to]))
   if ends_turn { WritingTurn.pass() }
 }
 
