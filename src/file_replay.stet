@@ -33,11 +33,12 @@ locked port Leftover = OutputSoFar
 // before it have been written.
 pub fn run(file: io.File, size: Size, start: Replay, plan: Plan) fails BadFrame | io.Error {
   block_count = size.ceil_div(plan.block_bytes)
+  core_count = min(plan.cores, block_count)
   with NumberingTurn = Turn(), TrimmingTurn = Turn(), WritingTurn = Turn() {
     with Progress = InputSoFar { total: start }, Leftover = OutputSoFar {} {
-      cores.each(plan.cores, core => {
+      cores.each(core_count, core => {
         var worker = Worker(start, plan)
-        for block in core..block_count by plan.cores { worker.replay_block(file, size, block) }
+        for block in core..block_count by core_count { worker.replay_block(file, size, block) }
         Progress.add_tallies(worker.run)
       }) catch turns.Canceled(_) {
         fail file.error(:canceled)

@@ -18,7 +18,7 @@ const default_period = 125us
 // A smaller file is done before other cores could be started.
 const min_parallel_bytes = 256 * 1024
 
-// Only one core can write at a time, and this many keep it busy.
+// Only one core can write at a time, so more than this would mostly wait.
 const max_cores = 8
 
 // Turns each frame's queue reports into upstream grants. Each line of standard input is one frame,
