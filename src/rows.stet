@@ -64,6 +64,23 @@ pub inline fn SlotSet.of(has: fn(RowNumber, masks.Lane32) -> Bool) -> SlotSet {
   SlotSet { words }
 }
 
+pub inline fn SlotSet.has(self, r: RowNumber, k: masks.Lane32) -> Bool {
+  (@words[r / 2] >> (r % 2 * row_size + k)) & 1 != 0
+}
+
+pub inline fn SlotSet.size(self) -> Int { @words[0].count_ones() + @words[1].count_ones() }
+
+// Returns the lowest `count` slots.
+pub inline fn SlotSet.first(self, count: Int) -> SlotSet {
+  var low = @words[0], high = @words[1]
+  for _ in 0..count {
+    high = if low == 0 { masks.clear_first_set_bit(high) } else { high }
+    low = masks.clear_first_set_bit(low)
+  }
+
+  SlotSet { words: [@words[0] ^ low, @words[1] ^ high] }
+}
+
 // Visits the slots in order.
 pub inline fn SlotSet.for_each(self, visit: fn(Slot)) {
   for w in 0..2 {

@@ -4,9 +4,6 @@
 // at k / weight rounds. If units could be split, the level where the surplus runs out would take
 // only a few divisions to find. Rounding the shares down there leaves at most a unit for each
 // terminal that's still hungry, and those go out in the order that they're due.
-import masks
-import cpu/simd
-import cpu/simd512
 import ./engine { Amounts }
 import ./network { Network }
 import ./rows { Rows, SlotSet, high_product, narrow, row_count, row_size, too_large }
@@ -53,8 +50,6 @@ pub fn grant(network: Network, requests: Amounts) -> Amounts {
 pub data Schedule { grants: Rows, unused: u16, starved: SlotSet, capped: SlotSet }
 
 pub simd fn Rates.schedule(self, requests: Rows) -> Schedule {
-  simd512.enable()
-
   usable = rows.filled_by((r, k) => min(requests[r][k], @maximum[r][k]))
   demand = total(usable)
   grants = if demand <= @capacity { usable } else { @fill_frame(usable) }
@@ -106,17 +101,19 @@ inline fn Rates.hand_out(self, units: u16, wanted: Rows, start: Rows, first_due:
   while left > 0 {
     due = rows.filled_by((r, k) => if shares[r][k] < wanted[r][k] { due[r][k] } else { too_large })
     now = least(due)
-    for r in 0..row_count {
-      tied = masks.bitmask_x32(k => due[r][k] == now)
-      count = min(left, tied.count_ones())
-      winners = u32(simd.deposit_bits((u64(1) << count) - 1, tied))
-      left -= count
-      for k in 0..row_size {
-        wins = ((winners >> k) & 1 != 0) & (shares[r][k] < wanted[r][k])
-        shares[r][k] = if wins { shares[r][k] + 1 } else { shares[r][k] }
-        due[r][k] = if due[r][k] == now { now.saturating_add(@periods[r][k]) } else { due[r][k] }
-      }
-    }
+    tied = SlotSet.of((r, k) => due[r][k] == now)
+    winners = if tied.size() <= left { tied } else { tied.first(left) }
+    left -= winners.size()
+    shares = rows.filled_by((r, k) => {
+      wins = winners.has(r, k) & (shares[r][k] < wanted[r][k])
+      if wins { shares[r][k] + 1 } else { shares[r][k] }
+    })
+
+    due = rows.filled_by((r, k) => if due[r][k] == now {
+      now.saturating_add(@periods[r][k])
+    } else {
+      due[r][k]
+    })
   }
 
   shares
