@@ -43,12 +43,18 @@ pub simd fn narrow_all(amounts: Amounts) -> Rows {
   filled_by((r, k) => narrow(amounts[r * row_size + k]))
 }
 
-pub fn widen_all(rows: Rows) -> Amounts {
-  var amounts = [Units(0); max_terminals]
+pub inline fn flatten(rows: Rows) -> [u16; max_terminals] {
+  var flat = [u16(0); max_terminals]
   for r in 0..row_count {
-    for k in 0..row_size { amounts[r * row_size + k] = rows[r][k] }
+    for k in 0..row_size { flat[r * row_size + k] = rows[r][k] }
   }
 
+  flat
+}
+
+pub fn widen_all(flat: [u16; max_terminals]) -> Amounts {
+  var amounts = [Units(0); max_terminals]
+  for slot, amount in flat { amounts[slot] = amount }
   amounts
 }
 

@@ -4,6 +4,7 @@
 // at k / weight rounds. If units could be split, the level where the surplus runs out would take
 // only a few divisions to find. Rounding the shares down there leaves at most a unit for each
 // terminal that's still hungry, and those go out in the order that they're due.
+import ./bids { max_terminals }
 import ./engine { Amounts }
 import ./network { Network }
 import ./rows { Rows, SlotSet, high_product, narrow, row_count, row_size, too_large }
@@ -47,14 +48,14 @@ pub fn grant(network: Network, requests: Amounts) -> Amounts {
   rows.widen_all(rates.schedule(rows.narrow_all(requests)).grants)
 }
 
-pub data Schedule { grants: Rows, unused: u16, starved: SlotSet, capped: SlotSet }
+pub data Schedule { grants: [u16; max_terminals], unused: u16, starved: SlotSet, capped: SlotSet }
 
 pub simd fn Rates.schedule(self, requests: Rows) -> Schedule {
   usable = rows.filled_by((r, k) => min(requests[r][k], @maximum[r][k]))
   demand = total(usable)
   grants = if demand <= @capacity { usable } else { @fill_frame(usable) }
   Schedule {
-    grants,
+    grants: rows.flatten(grants),
     unused: @capacity - min(demand, @capacity),
     starved: SlotSet.of((r, k) => grants[r][k] < usable[r][k]),
     capped: SlotSet.of((r, k) => (grants[r][k] == usable[r][k]) & (usable[r][k] < requests[r][k])),
