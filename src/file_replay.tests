@@ -10,7 +10,7 @@ const two_terminals = """
   """
 
 fn new_replay() -> Replay {
-  Replay(config.parse(two_terminals) catch e { panic("{e}") }, :bytes16)
+  Replay(config.parse(two_terminals) catch e { panic("{e}") })
 }
 
 fn exit_code_of(replay_frames: fn() fails BadFrame | io.Error) -> u8 {

@@ -32,7 +32,7 @@ data Options {
 Options is cli.Cli { config as "CONFIG", period as "--period TIME" }
 
 fn replay_input(network: Network, period: Period?) {
-  var run = Replay(network, Chip.vector_width())
+  var run = Replay(network)
   size = io.stdin().size() else 0  // A pipe or a terminal has none.
   if period is none and size > min_parallel_bytes and io.open_stdin() is some(file) {
     file_replay.run(file, size, run, file_replay.Plan { cores: min(cores.count(), max_cores) })

@@ -1,5 +1,4 @@
 // The per-frame path, from a line of reports to a line of grants.
-import chip { VectorWidth }
 import ./bids { max_terminals }
 import ./engine
 import ./frame_line
@@ -10,8 +9,7 @@ import ./vector_engine { Rates }
 import ./vector_line { Layout }
 import ./vector_reports { Parser }
 
-// What the vector code works out in advance. It's only used on a processor that has AVX-512, and
-// for a network whose numbers fit in 16 bits.
+// What the vector code works out in advance. It only serves a network whose numbers fit in 16 bits.
 data Vectors { parser: Parser, rates: Rates, layout: Layout }
 
 fn Vectors.of(network: Network) -> Vectors? {
@@ -24,9 +22,8 @@ fn Vectors.of(network: Network) -> Vectors? {
 
 pub type Replay { network: Network, vectors: Vectors?, frames_done: Int, tallies: Tallies }
 
-pub fn Replay.new(network: Network, width: VectorWidth) -> Replay {
-  vectors = if width is :bytes64 { Vectors.of(network) } else { none }
-  Replay { network, vectors, frames_done: 0, tallies: Tallies {} }
+pub fn Replay.new(network: Network) -> Replay {
+  Replay { network, vectors: Vectors.of(network), frames_done: 0, tallies: Tallies {} }
 }
 
 pub data BadFrame { number: Int, report: reports.BadReport }

@@ -36,7 +36,7 @@ fn any_terminals(count: Int) -> List<ModelTerminal> {
   })
 }
 
-test "a replay agrees with the model" (size: u8, spare: u8, width: VectorWidth) {
+test "a replay agrees with the model" (size: u8, spare: u8, is_general: Bool) {
   terminals = any_terminals(size % 7)
   capacity = terminals.sum(t => t.assured) + spare % 30
   var text = "capacity {capacity}\n"
@@ -44,7 +44,8 @@ test "a replay agrees with the model" (size: u8, spare: u8, width: VectorWidth) 
     text.add("terminal {t.id} assured {t.assured} maximum {t.maximum} weight {t.weight}\n")
   }
 
-  var run = Replay(config.parse(text), width)
+  var run = Replay(config.parse(text))
+  if is_general { run.vectors = none }
   var all_starved = List<Int>(), all_capped = List<Int>()
   for frame in 1..=4 {
     requests = terminals.map(_ => Sim.below(20))
@@ -79,8 +80,8 @@ test "a replay agrees with the model" (size: u8, spare: u8, width: VectorWidth) 
 fn listed(ids: [Int]) -> Text { ids.map(id => "{id}").join(",") }
 
 fn expect_same_output(network: Network, lines: [Text]) {
-  var fast = Replay(network, :bytes64), general = Replay(network, :bytes16)
-  expect fast.vectors is not none and general.vectors is none
+  var fast = Replay(network), general = Replay { ..Replay(network), vectors: none }
+  expect fast.vectors is not none
   for line in lines { expect fast.output_for(line) == general.output_for(line) }
   expect fast.summary() == general.summary()
 }

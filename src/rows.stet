@@ -1,4 +1,4 @@
-// A 16-bit number for each terminal, in rows that each fill an AVX-512 register.
+// A 16-bit number for each terminal, in rows that each fill the widest vector register.
 import masks
 import ./bids { Units, max_terminals }
 import ./engine { Amounts }
@@ -17,8 +17,6 @@ pub const too_large: u16 = 65_535
 pub const all_zero: Rows = [[0; row_size]; row_count]
 
 pub inline fn narrow(amount: Units) -> u16 { u16(min(amount, too_large)) }
-
-pub inline fn high_product(a: u16, b: u16) -> u16 { u16((u32(a) * u32(b)) >> 16) }
 
 pub inline fn filled_by(lane: fn(RowNumber, masks.Lane32) -> u16) -> Rows {
   var rows = all_zero

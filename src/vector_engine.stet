@@ -7,7 +7,7 @@
 import ./bids { max_terminals }
 import ./engine { Amounts }
 import ./network { Network }
-import ./rows { Rows, SlotSet, high_product, narrow, row_count, row_size, too_large }
+import ./rows { Rows, SlotSet, narrow, row_count, row_size, too_large }
 
 // A number of rounds in fixed point, with 16 bits for the fraction.
 type Level = u32
@@ -119,6 +119,8 @@ inline fn Rates.hand_out(self, units: u16, wanted: Rows, start: Rows, first_due:
 
   shares
 }
+
+inline fn high_product(a: u16, b: u16) -> u16 { u16((u32(a) * u32(b)) >> 16) }
 
 // Returns a * b + c, or `too_large`. `saturating_mul` would widen the lanes.
 inline fn multiply_add(a: u16, b: u16, c: u16) -> u16 {

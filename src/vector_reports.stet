@@ -3,8 +3,6 @@
 // The usual line lists known terminals in order of id, with one space between reports, and has no
 // number of more than five digits.
 import masks
-import cpu/simd
-import cpu/simd512
 import ./bids { max_terminals }
 import ./network { Network }
 import ./reports
@@ -18,18 +16,23 @@ const max_numbers = max_terminals * 2
 const window_bytes = 64
 const overlap = 8
 const stride = window_bytes - overlap
-const padded_bytes = overlap + max_line_bytes + window_bytes
+const own_bytes = u64.max_value() <<% overlap
 
-type Window = [u8; window_bytes]
-type Digit = u8 where it < 10
-type Pair = u16 where it < 100
+// Few windows have more numbers than this.
+const usual_numbers = 19
+
+// A number's tail is the four bytes before its end.
+const tail_bytes = 4
+
+const padded_bytes = overlap + max_line_bytes + window_bytes + tail_bytes
+const line_end = " " + "0".repeat(window_bytes - 1)
 
 pub type Parser {
   ids: Rows,  // The lanes after the last terminal have `too_large`.
 
-  // These two are scratch space, which is kept so that it needn't be cleared for each line.
+  // The rest is scratch space, which is kept so that it needn't be cleared for each line.
   text: [u8; padded_bytes] = [' '; padded_bytes],
-  numbers: [u16; max_numbers + row_size] = [0; max_numbers + row_size],
+  tails: [u32; max_numbers + window_bytes] = [0; max_numbers + window_bytes],
 }
 
 // Returns none if an id is too large for a lane.
@@ -53,8 +56,6 @@ pub fn parse_generally(network: Network, line: [u8]) -> Rows fails reports.BadRe
 
 // Returns each terminal's request, or none if the line is unusual or bad.
 pub simd fn Parser.parse(edit self, line: [u8]) -> Rows? {
-  simd512.enable()
-
   words = line.trim()
   if words.is_empty() { return rows.all_zero }
   if words.size > max_line_bytes { return none }
@@ -63,103 +64,93 @@ pub simd fn Parser.parse(edit self, line: [u8]) -> Rows? {
   @text[overlap..][..words.size].copy_from(words)
   @text[overlap + words.size..][..window_bytes].copy_from(line_end)
 
-  var count: Size = 0
+  var count: Size = 0, fifth_digits = [u8(0); max_numbers]
   for at in 0..=words.size by stride {
-    var window = [u8(0); window_bytes]
-    window.copy_from(@text[at..][..window_bytes])
-    (numbers, found) = try read_numbers(window, count)
+    window = @text[at..][..window_bytes + tail_bytes]
+    (ends, long_ends) = try find_ends(window, count)
+    found = ends.count_ones()
     if count + found > max_numbers { return none }
-    @numbers[count..][..row_size].copy_from(numbers)
+    copy_tails(window, ends, edit @tails[count..][..window_bytes])
+
+    var rest = long_ends
+    while rest != 0 {
+      end = masks.first_set_bit(rest)
+      fifth_digits[count + found - (ends >> end).count_ones()] = window[end - 5] - '0'
+      rest = masks.clear_first_set_bit(rest)
+    }
+
     count += found
   }
 
-  @match_reports(count / 2)
+  var numbers = [u16(0); max_numbers]
+  for i in 0..max_numbers { numbers[i] = read_number(fifth_digits[i], @tails[i]) }
+  @match_reports(numbers, count / 2)
 }
 
-fn window_of(byte: fn(Int) -> Int) -> Window {
-  var window = [u8(0); window_bytes]
-  for k in 0..window_bytes { window[k] = u8(byte(k)) }
-  window
-}
+// Returns a mask of the separators that end numbers, and one of those that end five digits.
+// `earlier` is how many numbers came before the window, which tells whether its first is an id.
+inline fn find_ends(window: [u8], earlier: Size) -> (u64, u64)? {
+  require window.size >= window_bytes
 
-const line_end = window_of(k => if k == 0 { ' ' } else { '0' })
-const positions = window_of(k => k)
-const each_twice = window_of(k => k / 2)
-
-// Returns the numbers that end in the window, and how many there are. `earlier` is how many came
-// before them, which tells whether the first is an id.
-inline fn read_numbers(window: Window, earlier: Size) -> (Row, Size)? {
-  is_digit = masks.bitmask_x64(k => window[k].is_digit())
-  ends = ~is_digit >> overlap << overlap
-  count = ends.count_ones()
+  digits = masks.bitmask_x64(k => window[k].is_digit())
+  colons = masks.bitmask_x64(k => window[k] == ':') & own_bytes
+  spaces = masks.bitmask_x64(k => window[k] == ' ') & own_bytes
+  ends = ~digits & own_bytes
 
   // A bit is set in these if at least that many digits come just before it.
-  after_1 = is_digit <<% 1
+  after_1 = digits <<% 1
   after_3 = after_1 & (after_1 <<% 1) & (after_1 <<% 2)
   after_5 = after_3 & (after_3 <<% 2)
+  after_6 = after_3 & (after_3 <<% 3)
 
-  // Colons and spaces have to take turns.
-  id_ends = simd.deposit_bits(u64(0x5555_5555) << (earlier & 1), ends)
-  colons = masks.bitmask_x64(k => window[k] == ':')
-  spaces = masks.bitmask_x64(k => window[k] == ' ')
-  well_ended = (id_ends & colons) | (~id_ends & spaces)
-  if ends & ~(well_ended & after_1) != 0 { return none }
-
-  // A separator counts as 0, so only whole pairs of digits have to be left out of a short number.
-  var digits = [Digit(0); window_bytes]
-  for k in 0..window_bytes {
-    digits[k] = if window[k].is_digit() { window[k] - '0' } else { 0 }
-  }
-
-  end_positions = simd512.permute_u8x64(simd512.compress_u8x64(positions, ends), each_twice)
-  ones = pairs_before(digits, end_positions, 0)
-  hundreds = pairs_before(digits, end_positions, 2)
-  has_3 = simd.extract_bits(after_3, ends)
-  var numbers = [u16(0); row_size]
-  for k in 0..row_size {
-    numbers[k] = ones[k] + if (has_3 >> k) & 1 != 0 { hundreds[k] * 100 } else { 0 }
-  }
-
-  if ends & after_5 == 0 { return (numbers, count) }
-  if ends & after_5 & (after_5 <<% 1) != 0 { return none }
-
-  ten_thousands = pairs_before(digits, end_positions, 4)
-  has_5 = simd.extract_bits(after_5, ends)
-  for k in 0..row_size {
-    top = if (has_5 >> k) & 1 != 0 { ten_thousands[k] } else { 0 }
-    numbers[k] = if top > 6 { too_large } else { numbers[k].saturating_add(top * 10_000) }
-  }
-
-  (numbers, count)
+  // If colons and spaces take turns, each colon borrows from the next space, which sets the bits
+  // from it up to that space.
+  in_units = spaces -% colons -% (u64(earlier & 1) << overlap)
+  faults = ((in_units & ends) ^ colons) | (ends & ~((colons | spaces) & after_1 & ~after_6))
+  if faults == 0 { (ends, ends & after_5) } else { none }
 }
 
-// For each number, reads the two digits that come before its last `skipped` ones.
-inline fn pairs_before(
-  digits: [Digit; window_bytes],
-  end_positions: Window,
-  skipped: u8,
-) -> [Pair; row_size] {
-  var picked = [Digit(0); window_bytes], pairs = [Pair(0); row_size]
-  for k in 0..window_bytes {
-    picked[k] = digits[end_positions[k].saturating_sub(skipped + 2 - u8(k % 2)) % window_bytes]
+// Copies the numbers' tails. It goes on past the last end, since that's quicker than a
+// loop whose length can't be predicted.
+inline fn copy_tails(window: [u8], ends: u64, edit tails: [u32]) {
+  require window.size >= window_bytes + tail_bytes, tails.size >= window_bytes
+
+  var rest = ends >> tail_bytes
+  for i in 0..usual_numbers {
+    tails[i] = window.load_le32(masks.first_set_bit(rest))
+    rest = masks.clear_first_set_bit(rest)
   }
 
-  for k in 0..row_size { pairs[k] = u16(picked[2 * k]) * 10 + u16(picked[2 * k + 1]) }
-  pairs
+  for i in usual_numbers..ends.count_ones() {
+    tails[i] = window.load_le32(masks.first_set_bit(rest))
+    rest = masks.clear_first_set_bit(rest)
+  }
+}
+
+// A short number's tail begins with a separator, or with the end of the number before that.
+inline fn read_number(fifth_digit: u8, tail: u32) -> u16 {
+  (first_two, last_two) = (u16(tail & 0xffff) ^ 0x3030, u16(tail >> 16) ^ 0x3030)
+  (thousands, hundreds) = (first_two & 0xff, first_two >> 8)
+  (tens, ones) = (last_two & 0xff, last_two >> 8)
+  from_thousands: u16 = if thousands < 10 { thousands * 1000 } else { 0 }
+  from_hundreds: u16 = if hundreds < 10 { hundreds * 100 + from_thousands } else { 0 }
+  from_tens: u16 = if tens < 10 { tens * 10 + from_hundreds } else { 0 }
+  if fifth_digit > 6 { return too_large }
+  (from_tens + ones).saturating_add(u16(fifth_digit) * 10_000)
 }
 
 // Has each terminal look for its id among the first `count` reports. Terminals have different ids,
 // so if that many find one, no report is unknown or repeated.
-inline fn Parser.match_reports(self, count: Size) -> Rows? {
+inline fn Parser.match_reports(self, numbers: [u16; max_numbers], count: Size) -> Rows? {
   require count <= max_terminals
 
   var ids = [too_large; max_terminals + row_size], units = [u16(0); max_terminals + row_size]
   for r in 0..row_count {
     for k in 0..row_size {
       at = r * row_size + k
-      id = @numbers[2 * at]
+      id = numbers[2 * at]
       ids[at] = if u16(at) < u16(count) { id } else { too_large }
-      units[at] = @numbers[2 * at + 1]
+      units[at] = numbers[2 * at + 1]
     }
   }
 
@@ -200,7 +191,11 @@ inline fn search(sorted: Row, ids: Row) -> Row {
   places
 }
 
-inline fn pick(row: Row, places: Row) -> Row { simd512.permute_u16x32(row, places) }
+inline fn pick(row: Row, places: Row) -> Row {
+  var picked = [u16(0); row_size]
+  for k in 0..row_size { picked[k] = row[places[k] % row_size] }
+  picked
+}
 
 inline fn row_at(numbers: [u16], at: Int) -> Row {
   var row = [u16(0); row_size]
