@@ -62,7 +62,7 @@ fn expect_same_result(frames: Str, plan: Plan) {
 }
 
 fn small_plan(cores: Int, block_bytes: BlockBytes, write_unit: BlockBytes = 16) -> Plan {
-  Plan { cores, block_bytes, write_unit, looks_before_sleep: 1 }
+  Plan { cores, block_bytes, growth_bytes: 0, write_unit, looks_before_sleep: 1 }
 }
 
 test "cores that race each other write every frame once, in order" with scenarios {
@@ -106,4 +106,14 @@ test "a file that shrinks is an error, after the frames that were read" with sce
       expect result.stdout == "frame=1 grants=1:5,2:0 unused=95 starved= capped=\n"
     },
   )
+}
+
+test "blocks shrink to leave room for their output, but only so far" {
+  plan = Plan { cores: 4 }
+  padded = "1:80 2:20".pad_end(99) + "\n"
+  expect plan.fitted_to(each("", "nonsense", padded.repeat(50)), new_replay()) == plan
+
+  short = plan.fitted_to("1:80 2:20\n".repeat(50), new_replay())
+  expect min_block_bytes < short.block_bytes < short.growth_bytes / 4
+  expect plan.fitted_to("\n".repeat(50), new_replay()).block_bytes == min_block_bytes
 }

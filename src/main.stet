@@ -35,7 +35,8 @@ fn replay_input(network: Network, period: Period?) {
   var run = Replay(network)
   size = io.stdin().size() else 0  // A pipe or a terminal has none.
   if period is none and size > min_parallel_bytes and io.open_stdin() is some(file) {
-    file_replay.run(file, size, run, file_replay.Plan { cores: min(cores.count(), max_cores) })
+    plan = file_replay.Plan { cores: min(cores.count(), max_cores) }
+    file_replay.run(file, size, run, plan.fitted_to(file_replay.sample_of(file, size), run))
   } else {
     replay_lines(edit run, period)
   }
