@@ -35,3 +35,5 @@
   run stops there. Earlier frames have been printed, and there's no summary.
 - A paced frame is due a whole number of periods after the first, and is never written early. If
   input or output stalls, the overdue frames follow at once, and none is dropped.
+- When a large file is replayed unpaced, output comes in pieces that may end partway through a line.
+  The run ends on a whole line, even at a bad frame, unless it's killed or its output fails.
