@@ -77,6 +77,7 @@ inline fn Layout.write_grants(self, edit out: [u8], grants: [u16; max_terminals]
 
   var at: Size = 0
   for slot in 0..@count {
+    // This is why the stores fit, though each may spill past its text.
     invariant at <= max_grant_bytes * slot
 
     put_word(edit out, edit at, @prefixes, slot)
