@@ -1,4 +1,6 @@
 // Turns one frame's requests into grants.
+part proofs/engine
+
 import ./bids { Bid, Units, goes_before, max_terminals }
 import ./network { Network, total_assured }
 import ./surplus
@@ -72,4 +74,45 @@ pub fn grant(network: Network, requests: Amounts) -> Amounts {
   }
 
   grants
+}
+
+// The rules that `grant` claims, for grants that were worked out in some other way.
+pub spec fn keeps_the_rules(network: Network, requests: Amounts, grants: [Units]) -> Bool {
+  terminals = network.terminals()
+  grants.size == terminals.size
+    and (every slot, terminal in terminals {
+      min(requests[slot], terminal.assured) <= grants[slot] <= min(requests[slot], terminal.maximum)
+    })
+    and grants.sum() <= network.capacity
+    and (grants.sum() == network.capacity or every slot, terminal in terminals {
+      grants[slot] == min(requests[slot], terminal.maximum)
+    })
+    and every served, winner in terminals {
+      every waiting, loser in terminals {
+        if grants[served] > winner.assured
+            and grants[waiting] < min(requests[waiting], loser.maximum) {
+          goes_before(
+            winner.id,
+            grants[served] - winner.assured,
+            winner.weight,
+            loser.id,
+            grants[waiting] - loser.assured + 1,
+            loser.weight,
+          )
+        }
+      }
+    }
+}
+
+// Only one set of grants keeps the rules.
+pub proof fn rules_decide_the_grants(network: Network, requests: Amounts, grants: [Units]) {
+  require keeps_the_rules(network, requests, grants)
+  claim grant(network, requests)[..network.count] == grants
+
+  granted = grant(network, requests)[..network.count]
+  prove keeps_the_rules(network, requests, granted)
+  prove every slot in 0..network.count { granted[slot] == grants[slot] } by {
+    none_has_more(network, requests, granted, grants, slot)
+    none_has_more(network, requests, grants, granted, slot)
+  }
 }
