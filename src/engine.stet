@@ -8,6 +8,11 @@ import ./surplus
 // An amount for each terminal, by its slot in the network.
 pub type Amounts = [Units; max_terminals]
 
+// The slots after the last terminal have zeros.
+pub spec fn are_from_terminals(network: Network, requests: Amounts) -> Bool {
+  every slot in network.count..max_terminals { requests[slot] == 0 }
+}
+
 pub fn grant(network: Network, requests: Amounts) -> Amounts {
   claim never allocates
   claim never frees

@@ -8,6 +8,11 @@ pub type Outcome =
   | starved    // The frame was full before it reached its request or its maximum.
 
 pub fn Outcome.of(terminal: Terminal, requested: Units, granted: Units) -> Outcome {
+  claim if granted <= min(requested, terminal.maximum) {
+    (result == :starved) == (granted < requested and granted < terminal.maximum)
+      and (result == :capped) == (granted == terminal.maximum and requested > granted)
+  }
+
   if granted == requested {
     :satisfied
   } else if granted == terminal.maximum {

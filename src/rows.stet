@@ -56,8 +56,12 @@ pub fn of_terminals(network: Network, lane: fn(Terminal) -> u16) -> Rows {
   rows
 }
 
+pub spec fn narrows(amounts: Amounts, rows: Rows) -> Bool {
+  every slot in 0..max_terminals { lanes(rows)[slot] == narrow(amounts[slot]) }
+}
+
 pub simd fn narrow_all(amounts: Amounts) -> Rows {
-  claim every slot in 0..max_terminals { lanes(result)[slot] == narrow(amounts[slot]) }
+  claim narrows(amounts, result)
 
   filled_by((r, k) => narrow(amounts[r * row_size + k]))
 }
@@ -71,12 +75,6 @@ pub inline fn flatten(rows: Rows) -> [u16; max_terminals] {
   }
 
   flat
-}
-
-pub fn widen_all(flat: [u16; max_terminals]) -> Amounts {
-  var amounts = [Units(0); max_terminals]
-  for slot, amount in flat { amounts[slot] = amount }
-  amounts
 }
 
 // A bit for each terminal.

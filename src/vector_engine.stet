@@ -4,112 +4,282 @@
 // at k / weight rounds. If units could be split, the level where the surplus runs out would take
 // only a few divisions to find. Rounding the shares down there leaves at most a unit for each
 // terminal that's still hungry, and those go out in the order that they're due.
-import ./bids { max_terminals }
+part proofs/vector_engine
+
+import ./bids { goes_before, max_terminals }
 import ./engine { Amounts }
-import ./network { Network }
-import ./rows { Rows, SlotSet, narrow, row_count, row_size, too_large }
+import ./network { Network, Terminal }
+import ./outcome { Outcome }
+import ./rows { Rows, SlotSet, lanes, narrow, row_count, row_size, too_large }
 
 // A number of rounds in fixed point, with 16 bits for the fraction.
 type Level = u32
+
+const one_round = 1 << 16
 
 // A terminal's units are due a period apart. Periods are whole numbers of ticks, because a round
 // has as many ticks as the least common multiple of the weights. Two rounds have to fit in a lane.
 const max_ticks_per_round = too_large / 2
 
 // The lanes after the last terminal have zeros.
-pub type Rates { capacity: u16, assured: Rows, maximum: Rows, weights: Rows, periods: Rows }
+pub type Rates {
+  capacity: u16,
+  assured: Rows,
+  maximum: Rows,
+  weights: Rows,
+  periods: Rows,
+  ticks_per_round: ProofOnly<Int>,
+  pub readonly network: ProofOnly<Network>,
+}
+  claim @capacity == @network.capacity and @capacity < too_large
+  claim every slot in 0..max_terminals {
+    if slot < @network.count {
+      terminal = @network.terminals()[slot]
+      lanes(@assured)[slot] == terminal.assured
+        and lanes(@maximum)[slot] == narrow(terminal.maximum)
+        and lanes(@weights)[slot] == terminal.weight
+    } else {
+      lanes(@assured)[slot] == 0 and lanes(@maximum)[slot] == 0 and lanes(@weights)[slot] == 0
+    }
+  }
+
+  claim 1 <= @ticks_per_round <= max_ticks_per_round
+  claim every slot, weight in lanes(@weights) {
+    weight == 0 or weight * lanes(@periods)[slot] == @ticks_per_round
+  }
+
+  claim lanes(@weights).sum() <= too_large
 
 // Returns none if the capacity or the weights are too large for the lanes. A maximum or a request
 // can be any size, since no grant can reach `too_large`.
 pub fn Rates.of(network: Network) -> Rates? {
+  claim if result is some(rates) { rates.network == network }
+
   terminals = network.terminals()
   if network.capacity >= too_large or terminals.sum(t => Int(t.weight)) > too_large { return none }
 
   var ticks_per_round = 1
-  for terminal in terminals {
+  for slot, terminal in terminals {
+    invariant 1 <= ticks_per_round <= max_ticks_per_round
+    invariant every done in terminals[..slot] { ticks_per_round % done.weight == 0 }
+
+    spec divisor = ticks_per_round.gcd(terminal.weight)
+    proof is_common_multiple(ticks_per_round, terminal.weight, divisor)
+    prove every done in terminals[..slot] {
+      ticks_per_round * (terminal.weight / divisor) % done.weight == 0
+    } by {
+      still_divides(ticks_per_round, terminal.weight / divisor, done.weight)
+    }
+
     ticks_per_round *= terminal.weight / ticks_per_round.gcd(terminal.weight)
     if ticks_per_round > max_ticks_per_round { return none }
   }
 
+  weights = rows.of_terminals(network, terminal => u16(terminal.weight))
+  proof sums_like_terminals(lanes(weights), terminals, t => t.weight)
   Rates {
     capacity: u16(network.capacity),
     assured: rows.of_terminals(network, terminal => u16(terminal.assured)),
     maximum: rows.of_terminals(network, terminal => narrow(terminal.maximum)),
-    weights: rows.of_terminals(network, terminal => u16(terminal.weight)),
+    weights,
     periods: rows.of_terminals(network, terminal => u16(ticks_per_round / terminal.weight)),
+    ticks_per_round: proof_only(ticks_per_round),
+    network: proof_only(network),
   }
-}
-
-// States what this module promises. A replay takes the same steps, but makes its Rates only once.
-pub fn grant(network: Network, requests: Amounts) -> Amounts {
-  tested claim same as engine.grant
-
-  rates = Rates.of(network) else return engine.grant(network, requests)
-  rows.widen_all(rates.schedule(rows.narrow_all(requests)).grants)
 }
 
 pub data Schedule { grants: [u16; max_terminals], unused: u16, starved: SlotSet, capped: SlotSet }
 
+// Whether this has the general engine's grants for the requests, and what follows from those.
+pub spec fn Schedule.is_for(self, network: Network, requests: Amounts) -> Bool {
+  grants = engine.grant(network, requests)[..network.count]
+  @grants[..network.count] == grants
+    and @unused == network.capacity - grants.sum()
+    and every slot in 0..max_terminals {
+      outcome = if slot < network.count {
+        Outcome.of(network.terminals()[slot], requests[slot], grants[slot])
+      } else {
+        Outcome.satisfied
+      }
+
+      @starved.members()[slot] == (outcome == :starved)
+        and @capped.members()[slot] == (outcome == :capped)
+    }
+}
+
 pub simd fn Rates.schedule(self, requests: Rows) -> Schedule {
+  claim never panics
+  claim terminates
+  claim every full: Amounts {
+    if rows.narrows(full, requests) and engine.are_from_terminals(@network, full) {
+      result.is_for(@network, full)
+    }
+  }
+
   usable = rows.filled_by((r, k) => min(requests[r][k], @maximum[r][k]))
   demand = total(usable)
   grants = if demand <= @capacity { usable } else { @fill_frame(usable) }
-  Schedule {
+  schedule = Schedule {
     grants: rows.flatten(grants),
     unused: @capacity - min(demand, @capacity),
     starved: SlotSet.of((r, k) => grants[r][k] < usable[r][k]),
     capped: SlotSet.of((r, k) => (grants[r][k] == usable[r][k]) & (usable[r][k] < requests[r][k])),
   }
+
+  prove @is_fair(usable, grants)
+  prove every full: Amounts {
+    if rows.narrows(full, requests) and engine.are_from_terminals(@network, full) {
+      schedule.is_for(@network, full)
+    }
+  } by {
+    @is_the_engines(full, usable, grants, schedule)
+  }
+
+  schedule
 }
 
 inline fn Rates.fill_frame(self, usable: Rows) -> Rows {
+  proved require every slot, most in lanes(@maximum) { lanes(usable)[slot] <= most }
+  proved require lanes(usable).sum() > @capacity
+  claim @is_fair(usable, result)
+
   wanted = rows.filled_by((r, k) => usable[r][k].saturating_sub(@assured[r][k]))
   assured = rows.filled_by((r, k) => min(usable[r][k], @assured[r][k]))
+  proof sums_like_terminals(lanes(assured), @network.terminals(), terminal => terminal.assured)
+  proof sums_add(lanes(assured), lanes(wanted), lanes(usable))
   shares = @share_surplus(wanted, @capacity - total(assured))
-  rows.filled_by((r, k) => assured[r][k] + shares[r][k])
+  grants = rows.filled_by((r, k) => assured[r][k] + shares[r][k])
+  proof sums_add(lanes(assured), lanes(shares), lanes(grants))
+  grants
 }
 
 // Each pass divides what's left among the hungry terminals. That gives some of them more than they
 // want, so the next pass goes on without those. More is wanted than there is, so one always stays.
 inline fn Rates.share_surplus(self, wanted: Rows, surplus: u16) -> Rows {
+  proved require @can_share(wanted) and surplus < min(lanes(wanted).sum(), too_large)
+  claim lanes(result).sum() == surplus and @is_in_turn(wanted, result)
+
   // A terminal's weight counts while it's hungry, and is 0 once it has all that it wants.
   var weights = rows.filled_by((r, k) => if wanted[r][k] > 0 { @weights[r][k] } else { 0 })
   var total_weight = total(weights), rest = surplus
+  spec var reached = 0
+  proof sums_in_order(lanes(weights), lanes(@weights))
+  prove settled_amounts(wanted, weights) == zeros()
   loop {
+    invariant reached >= 0 and @are_hungry(wanted, weights, reached)
+    invariant total_weight == lanes(weights).sum()
+    invariant rest == surplus - settled_amounts(wanted, weights).sum()
+    invariant reached * total_weight <= rest * one_round
+    decreases total_weight
+
+    spec before = weights
+    prove total_weight > 0 by {
+      if total_weight == 0 {
+        sums_in_order(zeros(), lanes(weights))
+        prove settled_amounts(wanted, weights) == lanes(wanted)
+      }
+    }
+
     level: Level = (u32(rest) << 16) / total_weight
+    prove level == rest * one_round / total_weight
+    prove reached <= level
     (rounds, fraction) = (u16(level >> 16), u16(level & 0xffff))
     this_round = rows.filled_by((r, k) => high_product(fraction, weights[r][k]))
     offers = rows.filled_by((r, k) => multiply_add(rounds, weights[r][k], this_round[r][k]))
+    prove every slot, weight in lanes(weights) {
+      lanes(this_round)[slot] == offer(level % one_round, weight)
+        and lanes(offers)[slot] == min(offer(level, weight), too_large)
+    } by {
+      offer_in_parts(level, weight)
+    }
+
     weights = rows.filled_by((r, k) => if offers[r][k] < wanted[r][k] { weights[r][k] } else { 0 })
     shares = rows.filled_by((r, k) => if weights[r][k] > 0 { offers[r][k] } else { wanted[r][k] })
+    prove every slot, weight in lanes(@weights) {
+      lanes(weights)[slot] == if offer(level, weight) < lanes(wanted)[slot] { weight } else { 0 }
+        and lanes(shares)[slot] == min(lanes(wanted)[slot], offer(level, weight))
+        and lanes(weights)[slot] <= lanes(before)[slot]
+    } by {
+      offers_rise(reached, level, weight)
+    }
 
+    proof sums_in_order(lanes(weights), lanes(before))
+    spec (was_settled, is_settled) =
+      (settled_amounts(wanted, before), settled_amounts(wanted, weights))
+    proof pours_no_more(level, is_settled, lanes(weights), was_settled, lanes(before))
     remaining_weight = total(weights)
     if remaining_weight == total_weight {
       next_due =
         rows.filled_by((r, k) => multiply_add(this_round[r][k], @periods[r][k], @periods[r][k]))
-      return @hand_out(surplus - total(shares), wanted, shares, next_due)
+      proof pours_no_more(level, lanes(shares), zeros(), is_settled, lanes(weights))
+      prove every weight in lanes(@weights) {
+        level * weight <= (level / one_round + 1) * weight * one_round
+      }
+
+      proof pours_no_more(
+        level,
+        is_settled,
+        lanes(weights),
+        @shares_after_round(wanted, level),
+        zeros(),
+      )
+      return @hand_out(surplus - total(shares), wanted, shares, next_due, proof_only(level))
     }
 
     settled = rows.filled_by((r, k) => if weights[r][k] > 0 { 0 } else { wanted[r][k] })
+    prove lanes(settled) == is_settled
+    spec reached = level
     (rest, total_weight) = (surplus - total(settled), remaining_weight)
   }
 }
 
 // Adds the last few units to the shares, in the order that they're due and then by lowest id. Times
 // are in ticks from the start of the round, and `too_large` means never.
-inline fn Rates.hand_out(self, units: u16, wanted: Rows, start: Rows, first_due: Rows) -> Rows {
+inline fn Rates.hand_out(
+  self,
+  units: u16,
+  wanted: Rows,
+  start: Rows,
+  first_due: Rows,
+  level: ProofOnly<Level>,
+) -> Rows {
+  proved require @can_share(wanted) and @are_shares_at(wanted, start, level)
+  proved require @are_first_due(wanted, start, first_due, level)
+  proved require lanes(start).sum() + units <= @shares_after_round(wanted, level).sum()
+  claim lanes(result).sum() == lanes(start).sum() + units and @is_in_turn(wanted, result)
+
   var left = Int(units), shares = start, due = first_due
+  spec round_start = level / one_round * @ticks_per_round
+  spec var time = offer(level, @ticks_per_round)
+  proof @starts_at_level(wanted, start, first_due, level)
   while left > 0 {
+    invariant left >= 0 and lanes(shares).sum() + left == lanes(start).sum() + units
+    invariant @is_cut_at(wanted, shares, time, time + Int(left > 0))
+    invariant @are_ties_settled(wanted, shares, time)
+    invariant left == 0 or @are_next_due(wanted, shares, due, round_start)
+    decreases left
+
     due = rows.filled_by((r, k) => if shares[r][k] < wanted[r][k] { due[r][k] } else { too_large })
+    proof @some_unit_is_due(wanted, shares, due, level)
     now = least(due)
+    prove now <= @ticks_per_round and round_start + now > time
     tied = SlotSet.of((r, k) => due[r][k] == now)
     winners = if tied.size() <= left { tied } else { tied.first(left) }
+    prove every slot, ticks in lanes(due) { tied.members()[slot] == (ticks == now) }
+    prove tied.size() > 0 by { count_range(tied.members(), is_member => is_member) }
+    spec before = shares
     left -= winners.size()
     shares = rows.filled_by((r, k) => {
       wins = winners.has(r, k) & (shares[r][k] < wanted[r][k])
       if wins { shares[r][k] + 1 } else { shares[r][k] }
     })
 
+    prove every slot, share in lanes(before) {
+      lanes(shares)[slot] == share + Int(winners.members()[slot])
+    }
+
+    proof one_more_each(lanes(before), winners.members(), lanes(shares))
+    spec time = round_start + now
     due = rows.filled_by((r, k) => if due[r][k] == now {
       now.saturating_add(@periods[r][k])
     } else {
@@ -117,6 +287,7 @@ inline fn Rates.hand_out(self, units: u16, wanted: Rows, start: Rows, first_due:
     })
   }
 
+  proof @cut_is_in_turn(wanted, shares, time)
   shares
 }
 
@@ -124,23 +295,50 @@ inline fn high_product(a: u16, b: u16) -> u16 { u16((u32(a) * u32(b)) >> 16) }
 
 // Returns a * b + c, or `too_large`. `saturating_mul` would widen the lanes.
 inline fn multiply_add(a: u16, b: u16, c: u16) -> u16 {
+  claim result == min(a * b + c, too_large)
+
   if high_product(a, b) == 0 { (a *% b).saturating_add(c) } else { too_large }
 }
 
 // Returns the sum, or `too_large`. The loops are separate so that only one row is widened.
 inline fn total(amounts: Rows) -> u16 {
+  claim result == min(lanes(amounts).sum(), too_large)
+
   var columns = copy amounts[0], sum: u32 = 0
   for r in 1..row_count {
     for k in 0..row_size { columns[k] = columns[k].saturating_add(amounts[r][k]) }
   }
 
-  for k in 0..row_size { sum += columns[k] }
+  prove every k in 0..row_size {
+    columns[k] == min(amounts[0][k] + amounts[1][k] + amounts[2][k] + amounts[3][k], too_large)
+  }
+
+  for k in 0..row_size {
+    invariant min(sum, too_large) == min(
+      amounts[0][..k].sum() + amounts[1][..k].sum() + amounts[2][..k].sum() + amounts[3][..k].sum(),
+      too_large,
+    )
+
+    sum += columns[k]
+  }
+
+  proof unfold lanes(amounts)
   narrow(sum)
 }
 
 inline fn least(amounts: Rows) -> u16 {
+  claim every amount in lanes(amounts) { result <= amount }
+  claim lanes(amounts).has(result)
+
   var lowest = too_large
   for k in 0..row_size {
+    invariant every r in 0..row_count {
+      every j in 0..k { lowest <= amounts[r][j] }
+    }
+
+    invariant lowest == too_large or lanes(amounts).has(lowest)
+
+    prove every r in 0..row_count { lanes(amounts)[r * row_size + k] == amounts[r][k] }
     lowest = min(lowest, min(min(amounts[0][k], amounts[1][k]), min(amounts[2][k], amounts[3][k])))
   }
 

@@ -1,10 +1,11 @@
 import ./bids { Units, Weight, max_terminals }
-import ./network { Id, Terminal }
+import ./network { Id }
 import ./samples
 
 fn expect_same_grants(network: Network, requests: Amounts) {
-  expect Rates.of(network) is not none
-  expect grant(network, requests) == engine.grant(network, requests)
+  rates = Rates.of(network) else panic("the network should fit")
+  grants = rates.schedule(rows.narrow_all(requests)).grants
+  expect grants.map(units => Units(units)) == engine.grant(network, requests)[..]
 }
 
 fn unlimited(capacity: Units, weights: [Weight]) -> Network {
