@@ -2,9 +2,12 @@
 //
 // The usual line lists known terminals in order of id, with one space between reports, and has no
 // number of more than five digits.
+part proofs/vector_reports
+
 import masks
 import ./bids { max_terminals }
 import ./network { Network }
+import ./proofs/bits
 import ./reports
 import ./rows { Row, Rows, row_count, row_size, too_large }
 
@@ -91,6 +94,12 @@ pub simd fn Parser.parse(edit self, line: [u8]) -> Rows? {
 // `earlier` is how many numbers came before the window, which tells whether its first is an id.
 inline fn find_ends(window: [u8], earlier: Size) -> (u64, u64)? {
   require window.size >= window_bytes
+  claim if result is some((ends, long_ends)) {
+    are_ends(window, ends) and every k in 0..window_bytes {
+      has_bit(long_ends, k) == (has_bit(ends, k) and has_five_digits(window, k))
+        and if has_bit(ends, k) { is_usual_end(window, k, earlier + bits.below(ends, k)) }
+    }
+  }
 
   digits = masks.bitmask_x64(k => window[k].is_digit())
   colons = masks.bitmask_x64(k => window[k] == ':') & own_bytes
@@ -107,28 +116,85 @@ inline fn find_ends(window: [u8], earlier: Size) -> (u64, u64)? {
   // from it up to that space.
   in_units = spaces -% colons -% (u64(earlier & 1) << overlap)
   faults = ((in_units & ends) ^ colons) | (ends & ~((colons | spaces) & after_1 & ~after_6))
-  if faults == 0 { (ends, ends & after_5) } else { none }
+  if faults != 0 { return none }
+
+  prove every k in 0..64 {
+    has_bit(digits, k) == window[k].is_digit()
+      and has_bit(colons, k) == (k >= overlap and window[k] == ':')
+      and has_bit(spaces, k) == (k >= overlap and window[k] == ' ')
+  }
+
+  prove every k in 0..64 {
+    has_bit(ends, k) == (k >= overlap and not has_bit(digits, k))
+  } by bits
+
+  prove every k in 8..64 {
+    has_bit(after_5, k)
+      == (has_bit(digits, k - 1)
+        and has_bit(digits, k - 2)
+        and has_bit(digits, k - 3)
+        and has_bit(digits, k - 4)
+        and has_bit(digits, k - 5))
+  } by bits
+
+  prove every k in 8..64 {
+    if has_bit(ends, k) {
+      has_bit(digits, k - 1)
+        and not (has_bit(after_5, k) and has_bit(digits, k - 6))
+        and (has_bit(colons, k) or has_bit(spaces, k))
+    }
+  } by bits
+
+  prove colons & spaces == 0 and (colons | spaces) & digits == 0
+  prove ends == colons | spaces
+  proof separators_take_turns(colons, spaces, earlier)
+  (ends, ends & after_5)
 }
 
 // Copies the numbers' tails. It goes on past the last end, since that's quicker than a
 // loop whose length can't be predicted.
 inline fn copy_tails(window: [u8], ends: u64, edit tails: [u32]) {
   require window.size >= window_bytes + tail_bytes, tails.size >= window_bytes
+  proved require are_ends(window, ends)
+  claim every k in overlap..window_bytes {
+    if has_bit(ends, k) {
+      tails[bits.below(ends, k)] == window.load_le32(k - tail_bytes)
+    }
+  }
 
-  var rest = ends >> tail_bytes
+  starts = ends >> tail_bytes
+  var rest = starts
   for i in 0..usual_numbers {
+    invariant bits.is_rest(starts, i, rest) and has_tails(window, starts, tails, i)
+
+    proof bits.visits_in_order(starts, i, rest)
     tails[i] = window.load_le32(masks.first_set_bit(rest))
     rest = masks.clear_first_set_bit(rest)
   }
 
   for i in usual_numbers..ends.count_ones() {
+    invariant bits.is_rest(starts, i, rest) and has_tails(window, starts, tails, i)
+
+    proof bits.visits_in_order(starts, i, rest)
     tails[i] = window.load_le32(masks.first_set_bit(rest))
     rest = masks.clear_first_set_bit(rest)
   }
+
+  proof bits.shift_keeps_counts(ends, tail_bytes)
+  proof bits.counts_rise(ends)
 }
 
 // A short number's tail begins with a separator, or with the end of the number before that.
 inline fn read_number(fifth_digit: u8, tail: u32) -> u16 {
+  spec ones_byte = u8(tail >> 24)
+  claim if ones_byte.is_digit() {
+    result == min(
+      fifth_digit * 10_000
+        + tail_value(u8.wrap(tail), u8.wrap(tail >> 8), u8.wrap(tail >> 16), ones_byte),
+      too_large,
+    )
+  }
+
   (first_two, last_two) = (u16(tail & 0xffff) ^ 0x3030, u16(tail >> 16) ^ 0x3030)
   (thousands, hundreds) = (first_two & 0xff, first_two >> 8)
   (tens, ones) = (last_two & 0xff, last_two >> 8)
