@@ -9,7 +9,7 @@ import ./bids { max_terminals }
 import ./network { Network }
 import ./proofs/bits
 import ./reports
-import ./rows { Row, Rows, row_count, row_size, too_large }
+import ./rows { Row, Rows, lanes, row_count, row_size, too_large }
 
 const max_line_bytes = max_terminals * 12
 const max_numbers = max_terminals * 2
@@ -32,17 +32,25 @@ const line_end = " " + "0".repeat(window_bytes - 1)
 
 pub type Parser {
   ids: Rows,  // The lanes after the last terminal have `too_large`.
+  pub readonly network: ProofOnly<Network>,
 
   // The rest is scratch space, which is kept so that it needn't be cleared for each line.
   text: [u8; padded_bytes] = [' '; padded_bytes],
   tails: [u32; max_numbers + window_bytes] = [0; max_numbers + window_bytes],
 }
+  claim every terminal in @network.terminals() { terminal.id < too_large }
+  claim every slot, id in lanes(@ids) {
+    id == if slot < @network.count { @network.terminals()[slot].id } else { too_large }
+  }
 
 // Returns none if an id is too large for a lane.
 pub fn Parser.of(network: Network) -> Parser? {
+  claim if result is some(parser) { parser.network == network }
+
   terminals = network.terminals()
   if terminals.any(terminal => terminal.id >= too_large) { return none }
-  Parser { ids: rows.filled_by((r, k) => u16(terminals.get(r * row_size + k)?.id else too_large)) }
+  ids = rows.filled_by((r, k) => u16(terminals.get(r * row_size + k)?.id else too_large))
+  Parser { ids, network: proof_only(network) }
 }
 
 // States what this module promises. A replay takes the same steps, but makes its Parser only once.
@@ -209,6 +217,7 @@ inline fn read_number(fifth_digit: u8, tail: u32) -> u16 {
 // so if that many find one, no report is unknown or repeated.
 inline fn Parser.match_reports(self, numbers: [u16; max_numbers], count: Size) -> Rows? {
   require count <= max_terminals
+  claim if result is some(requests) { are_matched(lanes(@ids), numbers, count, lanes(requests)) }
 
   var ids = [too_large; max_terminals + row_size], units = [u16(0); max_terminals + row_size]
   for r in 0..row_count {
@@ -220,8 +229,28 @@ inline fn Parser.match_reports(self, numbers: [u16; max_numbers], count: Size) -
     }
   }
 
+  prove every i in 0..ids.size {
+    if i < count {
+      ids[i] == numbers[2 * i] and units[i] == numbers[2 * i + 1]
+    } else {
+      ids[i] == too_large
+    }
+  }
+
   var requests = rows.all_zero, matched = 0
+  spec var all_places = List<Int>()
   for r in 0..row_count {
+    invariant all_places.size == r * row_size and matched == all_places.count(place => place >= 0)
+    invariant every slot, place in all_places {
+      is_place(
+        numbers,
+        count,
+        @ids[slot / row_size][slot % row_size],
+        requests[slot / row_size][slot % row_size],
+        place,
+      )
+    }
+
     // If the reports are in order, this row's are among the 32 that follow the earlier rows'.
     var first = 0
     for before in 0..r {
@@ -236,7 +265,19 @@ inline fn Parser.match_reports(self, numbers: [u16; max_numbers], count: Size) -
       requests[r][k] = if (found >> k) & 1 != 0 { found_units[k] } else { 0 }
     }
 
+    spec row_places = range_list(0, row_size)
+      .map(k => if has_bit(found, k) { first + places[k] % row_size } else { -1 })
+    prove every k, place in row_places {
+      is_place(numbers, count, @ids[r][k], requests[r][k], place)
+    }
+
+    proof counts_the_found(found, row_places)
+    spec all_places += row_places
     matched += found.count_ones()
+  }
+
+  proof if matched == count {
+    every_pair_is_found(lanes(@ids), numbers, count, lanes(requests), all_places)
   }
 
   if matched == count { requests } else { none }
@@ -258,6 +299,8 @@ inline fn search(sorted: Row, ids: Row) -> Row {
 }
 
 inline fn pick(row: Row, places: Row) -> Row {
+  claim every k in 0..row_size { result[k] == row[places[k] % row_size] }
+
   var picked = [u16(0); row_size]
   for k in 0..row_size { picked[k] = row[places[k] % row_size] }
   picked

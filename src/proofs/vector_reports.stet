@@ -94,3 +94,77 @@ spec fn has_tails(window: [u8], starts: u64, tails: [u32], count: Int) -> Bool {
     }
   }
 }
+
+// Numbers come in pairs of an id and its units. Each of the first `count` pairs is from a different
+// terminal, and each terminal has the units of its pair, or none.
+spec fn are_matched(ids: [u16], numbers: [u16; max_numbers], count: Int, requests: [u16]) -> Bool {
+  require 0 <= count <= max_terminals, requests.size == ids.size
+
+  (every i in 0..count { numbers[2 * i] < too_large and ids.has(numbers[2 * i]) })
+    and (every i in 0..count {
+      every j in 0..i { numbers[2 * j] != numbers[2 * i] }
+    })
+    and every slot, id in ids {
+      (every i in 0..count {
+        if numbers[2 * i] == id { requests[slot] == numbers[2 * i + 1] }
+      }) and (requests[slot] == 0 or any i in 0..count { numbers[2 * i] == id })
+    }
+}
+
+// A terminal's place is the pair that it found, or -1.
+spec fn is_place(
+  numbers: [u16; max_numbers],
+  count: Int,
+  id: u16,
+  request: u16,
+  place: Int,
+) -> Bool {
+  require count <= max_terminals
+
+  if place < 0 { return request == 0 }
+  place < count
+    and id < too_large
+    and numbers[2 * place] == id
+    and numbers[2 * place + 1] == request
+}
+
+spec fn ids_differ(ids: [u16]) -> Bool {
+  every later, id in ids {
+    every earlier in 0..later { id == too_large or ids[earlier] != id }
+  }
+}
+
+proof fn found_places_differ(places: [Int]) {
+  require every later, place in places {
+    every earlier in 0..later { place < 0 or places[earlier] != place }
+  }
+
+  spec found = places.filter(place => place >= 0)
+  claim found.all_distinct(place => place) and found.size == places.count(place => place >= 0)
+}
+
+proof fn every_pair_is_found(
+  ids: [u16],
+  numbers: [u16; max_numbers],
+  count: Int,
+  requests: [u16],
+  places: [Int],
+) {
+  require 0 <= count <= max_terminals, requests.size == ids.size, places.size == ids.size
+  require ids_differ(ids), places.count(place => place >= 0) == count
+  require every slot, place in places { is_place(numbers, count, ids[slot], requests[slot], place) }
+  claim are_matched(ids, numbers, count, requests)
+
+  found_places_differ(places)
+  pigeonhole_in_range(places.filter(place => place >= 0), place => place, 0, count)
+  prove every i in 0..count { places.has(i) }
+}
+
+proof fn counts_the_found(found: u32, places: [Int]) {
+  require places.size == row_size, every k, place in places { (place >= 0) == has_bit(found, k) }
+  claim places.count(place => place >= 0) == found.count_ones()
+
+  prove every k in 0..row_size + 1 {
+    places[..k].count(place => place >= 0) == count_ones(found, k)
+  }
+}
