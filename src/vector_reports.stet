@@ -2,13 +2,13 @@
 //
 // The usual line lists known terminals in order of id, with one space between reports, and has no
 // number of more than five digits.
-part proofs/vector_reports
+part proofs/usual_line, proofs/vector_reports
 
 import masks
 import ./bids { max_terminals }
 import ./network { Network }
 import ./proofs/bits
-import ./reports
+import ./reports { Report }
 import ./rows { Row, Rows, lanes, row_count, row_size, too_large }
 
 const max_line_bytes = max_terminals * 12
@@ -43,6 +43,8 @@ pub type Parser {
     id == if slot < @network.count { @network.terminals()[slot].id } else { too_large }
   }
 
+  claim every at in 0..overlap { @text[at] == ' ' }
+
 // Returns none if an id is too large for a lane.
 pub fn Parser.of(network: Network) -> Parser? {
   claim if result is some(parser) { parser.network == network }
@@ -53,49 +55,120 @@ pub fn Parser.of(network: Network) -> Parser? {
   Parser { ids, network: proof_only(network) }
 }
 
-// States what this module promises. A replay takes the same steps, but makes its Parser only once.
-pub fn parse(network: Network, line: [u8]) -> Rows fails reports.BadReport {
-  tested claim same as parse_generally
-
-  var parser = Parser.of(network) else return parse_generally(network, line)
-  parser.parse(line) else parse_generally(network, line)
-}
-
 pub fn parse_generally(network: Network, line: [u8]) -> Rows fails reports.BadReport {
   rows.narrow_all(reports.parse(network, line))
 }
 
 // Returns each terminal's request, or none if the line is unusual or bad.
 pub simd fn Parser.parse(edit self, line: [u8]) -> Rows? {
+  claim never panics
+  claim terminates
+  claim @network == old @network
+
+  // Whatever earlier lines left in the scratch space, this only takes a line that the general
+  // parser does, and reads the same requests.
+  claim if result is some(requests) { rows.narrows(reports.parse(@network, line), requests) }
+
   words = line.trim()
+  spec lead = reports.spaces_end(line, 0)
+  proof trims_spaces(line)
+  proof unfold reports.reports_from(line, 0)
   if words.is_empty() { return rows.all_zero }
   if words.size > max_line_bytes { return none }
 
   // The space ends the last number, and the digits after it never end.
   @text[overlap..][..words.size].copy_from(words)
   @text[overlap + words.size..][..window_bytes].copy_from(line_end)
+  spec last = overlap + words.size
+  prove is_padded(line, @text, lead - overlap, last)
+  prove every at in last + 1..last + window_bytes { @text[at].is_digit() }
 
-  var count: Size = 0, fifth_digits = [u8(0); max_numbers]
-  for at in 0..=words.size by stride {
-    window = @text[at..][..window_bytes + tail_bytes]
-    (ends, long_ends) = try find_ends(window, count)
-    found = ends.count_ones()
-    if count + found > max_numbers { return none }
-    copy_tails(window, ends, edit @tails[count..][..window_bytes])
+  var count: Size = 0, fifth_digits = [u8(0); max_numbers], at: Size = 0
+  proof unfold numbers_before(@text, overlap)
+  while at <= words.size {
+    invariant at <= words.size + stride and count <= max_numbers
+    invariant is_scanned(@text, at + overlap, count, fifth_digits, @tails)
+    invariant every i in count..max_numbers { fifth_digits[i] == 0 }
 
-    var rest = long_ends
-    while rest != 0 {
-      end = masks.first_set_bit(rest)
-      fifth_digits[count + found - (ends >> end).count_ones()] = window[end - 5] - '0'
-      rest = masks.clear_first_set_bit(rest)
-    }
-
-    count += found
+    count = try scan_window(@text, at, count, edit fifth_digits, edit @tails)
+    at += stride
   }
 
   var numbers = [u16(0); max_numbers]
   for i in 0..max_numbers { numbers[i] = read_number(fifth_digits[i], @tails[i]) }
-  @match_reports(numbers, count / 2)
+  proof digits_end_no_numbers(@text, last + 1, at + overlap)
+  proof reads_the_noted(@text, last, at + overlap, count, fifth_digits, @tails, numbers)
+  proof reads_reports(line, @text, lead - overlap, last, numbers, overlap, 0)
+  requests = try @match_reports(numbers, count / 2)
+  proof if reports.reports_from(line, 0) is some(listed) {
+    @has_the_requests(line, numbers, listed, requests)
+  }
+
+  requests
+}
+
+// Notes the digits of each number that ends in the window at `at`, after the `count` earlier ones.
+// Returns the new count.
+inline fn scan_window(
+  text: [u8; padded_bytes],
+  at: Size,
+  count: Size,
+  edit fifth_digits: [u8; max_numbers],
+  edit tails: [u32; max_numbers + window_bytes],
+) -> Size? {
+  require at <= max_line_bytes, count <= max_numbers
+  proved require is_scanned(text, at + overlap, count, fifth_digits, tails)
+  proved require every i in count..max_numbers { fifth_digits[i] == 0 }
+  claim if result is some(total) {
+    total <= max_numbers
+      and is_scanned(text, at + window_bytes, total, fifth_digits, tails)
+      and every i in total..max_numbers { fifth_digits[i] == 0 }
+  }
+
+  window = text[at..][..window_bytes + tail_bytes]
+  (ends, long_ends) = try find_ends(window, count)
+  found = ends.count_ones()
+  if count + found > max_numbers { return none }
+  copy_tails(window, ends, edit tails[count..][..window_bytes])
+
+  proof bits.counts_rise(ends)
+  var rest = long_ends
+  while rest != 0 {
+    invariant every k in 0..window_bytes {
+      if has_bit(rest, k) { has_bit(long_ends, k) }
+    }
+
+    invariant every k in overlap..window_bytes {
+      if has_bit(ends, k) {
+        fifth_digits[count + bits.below(ends, k)]
+          == if has_bit(rest, k) { 0 } else { fifth_digit_before(window, k) }
+      }
+    }
+
+    invariant every i in 0..max_numbers {
+      count <= i < count + found or fifth_digits[i] == (old fifth_digits)[i]
+    }
+
+    end = masks.first_set_bit(rest)
+    proof bits.counts_from(ends, end)
+    fifth_digits[count + found - (ends >> end).count_ones()] = window[end - 5] - '0'
+    rest = masks.clear_first_set_bit(rest)
+  }
+
+  proof counts_the_window(text, at, ends)
+  prove every end in at + overlap..at + window_bytes {
+    if not text[end].is_digit() {
+      index = count + bits.below(ends, end - at)
+      index < count + found and is_noted(text, end, index, fifth_digits, tails)
+    }
+  } by {
+    prove has_bit(ends, end - at)
+    prove window.load_le32(end - at - tail_bytes) == text.load_le32(end - tail_bytes)
+  }
+
+  prove every i in 0..count { tails[i] == (old tails)[i] }
+
+  count + found
 }
 
 // Returns a mask of the separators that end numbers, and one of those that end five digits.

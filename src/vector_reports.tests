@@ -33,7 +33,7 @@ test "a damaged line is never misread" (_run: u8) {
     if at < line.size and Sim.below(2) == 0 { line.remove(at) }
     if Sim.below(3) > 0 { line.insert(at, sim.one_of("0159: \t/;\u{b0}".bytes)) }
     _ = parser.reads(network, line)
-    _ = parse(network, line) catch _ { rows.all_zero }
+    _ = parse_generally(network, line) catch _ { rows.all_zero }
   }
 }
 
