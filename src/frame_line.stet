@@ -1,45 +1,131 @@
 // Writes a frame's line of output into a fixed buffer.
-import ./bids { max_terminals }
+import ./bids { Units, max_terminals }
 import ./engine { Amounts }
-import ./network { Network }
+import ./network { Network, Terminal }
 import ./outcome { Outcome }
+
+pub type FrameNumber = Int where it >= 0
 
 // A terminal takes up to 22 bytes for its grant, and 11 if it's starved or capped. The labels, the
 // frame's number and the unused units take fewer than 80.
 pub const max_bytes = max_terminals * (22 + 11) + 80
 
+// A frame's line. The last three lists go by slot.
+pub spec fn text(
+  frame_number: Int,
+  network: Network,
+  grants: [Units],
+  starved: [Bool],
+  capped: [Bool],
+) -> [u8] {
+  opaque
+
+  require grants.size == network.count, starved.size >= network.count, capped.size >= network.count
+
+  terminals = network.terminals()
+  "frame="
+    + signed_decimal(frame_number)
+    + " grants="
+    + grant_list(terminals, grants, network.count)
+    + " unused="
+    + signed_decimal(network.capacity - grants.sum())
+    + " starved="
+    + id_list(terminals, starved, network.count)
+    + " capped="
+    + id_list(terminals, capped, network.count)
+    + "\n"
+}
+
+// The first `count` terminals' grants, as in `1:50,7:5`.
+pub spec fn grant_list(terminals: [Terminal], grants: [Units], count: Int) -> [u8] {
+  opaque
+
+  require 0 <= count <= terminals.size <= grants.size
+
+  if count == 0 { return [] }
+  grant_list(terminals, grants, count - 1)
+    + grant_prefix(count - 1, terminals[count - 1].id)
+    + signed_decimal(grants[count - 1])
+}
+
+pub spec fn grant_prefix(slot: Int, id: Int) -> [u8] {
+  if slot == 0 { signed_decimal(id) + ":" } else { "," + signed_decimal(id) + ":" }
+}
+
+// The ids that are listed among the first `count` terminals, as in `1,7`.
+pub spec fn id_list(terminals: [Terminal], is_listed: [Bool], count: Int) -> [u8] {
+  opaque
+
+  require 0 <= count <= terminals.size <= is_listed.size
+
+  if count == 0 { return [] }
+  earlier = id_list(terminals, is_listed, count - 1)
+  if not is_listed[count - 1] { return earlier }
+  id = signed_decimal(terminals[count - 1].id)
+  if earlier.is_empty() { id } else { earlier + "," + id }
+}
+
 // Returns the size of the line, which is at the start of `out`.
 pub fn write(
   edit out: [u8],
-  frame_number: Int,
+  frame_number: FrameNumber,
   network: Network,
   grants: Amounts,
   outcomes: [Outcome; max_terminals],
 ) -> Size {
   require out.size >= max_bytes
+  proved require grants[..network.count].sum() <= network.capacity
+  claim never panics
+  claim terminates
+  claim result <= max_bytes and out.size == (old out).size
+  claim out[..result] == text(
+    frame_number,
+    network,
+    grants[..network.count],
+    outcome.flags(outcomes, :starved),
+    outcome.flags(outcomes, :capped),
+  )
 
   var at: Size = 0
   put(edit out, edit at, "frame=")
   put_number(edit out, edit at, frame_number)
 
   put(edit out, edit at, " grants=")
-  var unused = Int(network.capacity)
-  for slot, terminal in network.terminals() {
-    if slot > 0 { put(edit out, edit at, ",") }
-    put_number(edit out, edit at, terminal.id)
-    put(edit out, edit at, ":")
-    put_number(edit out, edit at, grants[slot])
-    unused -= grants[slot]
-  }
-
+  put_grants(edit out, edit at, network, grants[..network.count])
   put(edit out, edit at, " unused=")
-  put_number(edit out, edit at, unused)
+  put_number(edit out, edit at, network.capacity - grants[..network.count].sum())
   put(edit out, edit at, " starved=")
   put_ids(edit out, edit at, network, outcomes, :starved)
   put(edit out, edit at, " capped=")
   put_ids(edit out, edit at, network, outcomes, :capped)
   put(edit out, edit at, "\n")
+  proof unfold text(
+    frame_number,
+    network,
+    grants[..network.count],
+    outcome.flags(outcomes, :starved),
+    outcome.flags(outcomes, :capped),
+  )
   at
+}
+
+inline fn put_grants(edit out: [u8], edit at: Size, network: Network, grants: [Units]) {
+  require grants.size == network.count
+  proved require at + 22 * max_terminals <= out.size
+  claim at <= old at + 22 * max_terminals and out.size == (old out).size
+  claim out[..at] == (old out)[..old at] + grant_list(network.terminals(), grants, network.count)
+
+  proof unfold grant_list(network.terminals(), grants, 0)
+  for slot, terminal in network.terminals() {
+    invariant at <= old at + 22 * slot
+    invariant out[..at] == (old out)[..old at] + grant_list(network.terminals(), grants, slot)
+
+    proof unfold grant_list(network.terminals(), grants, slot + 1)
+    if slot > 0 { put(edit out, edit at, ",") }
+    put_number(edit out, edit at, terminal.id)
+    put(edit out, edit at, ":")
+    put_number(edit out, edit at, grants[slot])
+  }
 }
 
 inline fn put_ids(
@@ -49,22 +135,63 @@ inline fn put_ids(
   outcomes: [Outcome; max_terminals],
   listed: Outcome,
 ) {
+  spec is_listed = outcome.flags(outcomes, listed)
+  proved require at + 11 * outcomes.count(each => each == listed) <= out.size
+  claim at <= old at + 11 * outcomes.count(each => each == listed) and out.size == (old out).size
+  claim out[..at] == (old out)[..old at] + id_list(network.terminals(), is_listed, network.count)
+
   start = at
+  proof unfold id_list(network.terminals(), is_listed, 0)
   for slot, terminal in network.terminals() {
+    invariant at <= start + 11 * outcomes[..slot].count(each => each == listed)
+    invariant out[..at] == (old out)[..start] + id_list(network.terminals(), is_listed, slot)
+
+    proof unfold id_list(network.terminals(), is_listed, slot + 1)
     if outcomes[slot] != listed { continue }
     if at > start { put(edit out, edit at, ",") }
     put_number(edit out, edit at, terminal.id)
   }
 }
 
-pub inline fn put(edit out: [u8], edit at: Size, text: [u8]) {
-  out[at..at + text.size].copy_from(text)
-  at += text.size
+pub inline fn put(edit out: [u8], edit at: Size, label: [u8]) {
+  claim at == old at + label.size and out[..at] == (old out)[..old at] + label
+
+  out[at..at + label.size].copy_from(label)
+  at += label.size
 }
 
+// `write_digits` would do, but it makes no claim about the digits.
 pub inline fn put_number(edit out: [u8], edit at: Size, number: Int) {
-  number.write_digits(10, digit => {
-    out[at] = digit
-    at += 1
-  })
+  require number >= 0
+  proved require at + signed_decimal(number).size <= out.size
+  claim at == old at + signed_decimal(number).size
+  claim out[..at] == (old out)[..old at] + signed_decimal(number)
+  claim if number <= Units.max_value() { at <= old at + 10 }
+
+  start = at
+  at += digit_count(number)
+  var rest = number
+  for i in reverse start..at {
+    invariant rest >= 0 and out[..start] == (old out)[..start]
+    invariant i == start or signed_decimal(rest).size == i - start
+    invariant signed_decimal(number)
+      == if i == start { out[i..at] } else { signed_decimal(rest) + out[i..at] }
+
+    out[i] = '0' + u8(rest % 10)
+    rest /= 10
+  }
+}
+
+inline fn digit_count(number: Int) -> Size {
+  require number >= 0
+  claim result == signed_decimal(number).size
+
+  var count: Size = 1, rest = number
+  while rest >= 10 {
+    invariant rest >= 0 and count - 1 + signed_decimal(rest).size == signed_decimal(number).size
+
+    (count, rest) = (count + 1, rest / 10)
+  }
+
+  count
 }

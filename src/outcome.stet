@@ -22,6 +22,11 @@ pub fn Outcome.of(terminal: Terminal, requested: Units, granted: Units) -> Outco
   }
 }
 
+// Whether each of the outcomes is the `wanted` one.
+pub spec fn flags(outcomes: [Outcome], wanted: Outcome) -> [Bool] {
+  outcomes.map(each => each == wanted)
+}
+
 // For each terminal, the number of frames in which it was starved, and in which it was capped.
 pub data Tallies {
   starved: [Int; max_terminals] = [0; max_terminals],

@@ -1,7 +1,7 @@
 // The per-frame path, from a line of reports to a line of grants.
 import ./bids { max_terminals }
 import ./engine
-import ./frame_line
+import ./frame_line { FrameNumber }
 import ./network { Network }
 import ./outcome { Outcome, Tallies }
 import ./reports
@@ -20,7 +20,7 @@ fn Vectors.of(network: Network) -> Vectors? {
   }
 }
 
-pub type Replay { network: Network, vectors: Vectors?, frames_done: Int, tallies: Tallies }
+pub type Replay { network: Network, vectors: Vectors?, frames_done: FrameNumber, tallies: Tallies }
 
 pub fn Replay.new(network: Network) -> Replay {
   Replay { network, vectors: Vectors.of(network), frames_done: 0, tallies: Tallies {} }
@@ -65,7 +65,7 @@ fn Replay.run_generally(edit self, report_line: [u8], edit out: [u8]) -> Size
 }
 
 // Goes on from a later place in the recording, when other cores have the frames in between.
-pub fn Replay.resume_after(edit self, frames: Int) { @frames_done = frames }
+pub fn Replay.resume_after(edit self, frames: FrameNumber) { @frames_done = frames }
 
 // Takes in what another core has counted.
 pub fn Replay.add_tallies(edit self, other: Replay) {

@@ -3,7 +3,7 @@
 // Ids and grants are copied from tables, a whole word at a time. What spills past the end of one is
 // overwritten by the next.
 import ./bids { max_terminals }
-import ./frame_line { put, put_number }
+import ./frame_line { FrameNumber, put, put_number }
 import ./network { Network, Slot }
 import ./outcome { Tallies }
 import ./rows { SlotSet, too_large }
@@ -50,7 +50,7 @@ pub fn Layout.of(network: Network) -> Layout? {
 pub fn Layout.write(
   self,
   edit out: [u8],
-  frame_number: Int,
+  frame_number: FrameNumber,
   schedule: Schedule,
   edit tallies: Tallies,
 ) -> Size {
