@@ -33,6 +33,22 @@ pub data Tallies {
   capped: [Int; max_terminals] = [0; max_terminals],
 }
 
+// Each count has gone up by one if its slot is listed.
+pub spec fn adds_frame(before: [Int], is_listed: [Bool], after: [Int]) -> Bool {
+  after.size == before.size
+    and is_listed.size == before.size
+    and every slot, count in before { after[slot] == count + Int(is_listed[slot]) }
+}
+
+pub inline fn count_frame(edit count: Int) {
+  claim count == old count + 1
+
+  count = count.checked_add(1) else too_many_frames()
+}
+
+// At 8,000 frames a second, this takes 36 million years.
+pub fn too_many_frames() -> never { panic("a count of frames doesn't fit in 64 bits") }
+
 test "a terminal is capped only if its maximum is what held it back" {
   terminal = Terminal { id: 1, assured: 10, maximum: 50, weight: 1 }
   expect Outcome.of(terminal, 0, 0) == :satisfied

@@ -12,6 +12,10 @@ import ./vector_reports { Parser }
 // What the vector code works out in advance. It only serves a network whose numbers fit in 16 bits.
 data Vectors { parser: Parser, rates: Rates, layout: Layout }
 
+spec fn Vectors.are_for(self, network: Network) -> Bool {
+  @parser.network == network and @rates.network == network and @layout.network == network
+}
+
 fn Vectors.of(network: Network) -> Vectors? {
   Vectors {
     parser: try Parser.of(network),
@@ -21,6 +25,7 @@ fn Vectors.of(network: Network) -> Vectors? {
 }
 
 pub type Replay { network: Network, vectors: Vectors?, frames_done: FrameNumber, tallies: Tallies }
+  claim if @vectors is some(vectors) { vectors.are_for(@network) }
 
 pub fn Replay.new(network: Network) -> Replay {
   Replay { network, vectors: Vectors.of(network), frames_done: 0, tallies: Tallies {} }
@@ -45,6 +50,7 @@ inline fn Replay.run_in_vectors(edit self, report_line: [u8], edit out: [u8]) ->
   requests =
     vectors.parser.parse(report_line) else vector_reports.parse_generally(@network, report_line)
   schedule = vectors.rates.schedule(requests)
+  prove reports.parse(@network, report_line) returns full and schedule.is_for(@network, full)
   vectors.layout.write(edit out, @frames_done, schedule, edit @tallies)
 }
 

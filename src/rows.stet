@@ -2,7 +2,7 @@
 import masks
 import ./bids { Units, max_terminals }
 import ./engine { Amounts }
-import ./network { Network, Slot, Terminal }
+import ./network { Network, Terminal }
 import ./proofs/bits
 
 pub const row_size = 32
@@ -153,15 +153,4 @@ pub inline fn SlotSet.first(self, count: Int) -> SlotSet {
   proof bits.count_without(@words[0], low, 64)
   proof bits.count_without(@words[1], high, 64)
   SlotSet { words: [@words[0] ^ low, @words[1] ^ high] }
-}
-
-// Visits the slots in order.
-pub inline fn SlotSet.for_each(self, visit: fn(Slot)) {
-  for w in 0..2 {
-    var rest = @words[w]
-    while rest != 0 {
-      visit(64 * w + masks.first_set_bit(rest))
-      rest = masks.clear_first_set_bit(rest)
-    }
-  }
 }

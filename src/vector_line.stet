@@ -2,9 +2,12 @@
 //
 // Ids and grants are copied from tables, a whole word at a time. What spills past the end of one is
 // overwritten by the next.
+part proofs/vector_line
+
+import masks
 import ./bids { max_terminals }
-import ./frame_line { FrameNumber, put, put_number }
-import ./network { Network, Slot }
+import ./frame_line { FrameNumber, grant_list, grant_prefix, id_list, put, put_number }
+import ./network { Network, Slot, Terminal }
 import ./outcome { Tallies }
 import ./rows { SlotSet, too_large }
 import ./vector_engine { Schedule }
@@ -24,25 +27,53 @@ fn Words.set(edit self, slot: Slot, text: Str) {
 // The numbers of up to four digits, in the same form.
 const decimal_count = 10_000
 type DecimalSize = u8 where it <= 4
-const decimal_texts = List.filled_by(decimal_count, n => u32("{n}".bytes.load_le64_padded()))
-const decimal_sizes = List.filled_by(decimal_count, n => DecimalSize("{n}".size))
+
+type Decimals { texts: [u32; decimal_count], sizes: [DecimalSize; decimal_count] }
+  claim every n in 0..decimal_count { spells(@texts[n], @sizes[n], signed_decimal(n)) }
+
+fn Decimals.new() -> Decimals {
+  var texts = [u32(0); decimal_count], sizes = [DecimalSize(0); decimal_count]
+  for n in 0..decimal_count {
+    invariant every done in 0..n { spells(texts[done], sizes[done], signed_decimal(done)) }
+
+    digits = "{n}"
+    (texts[n], sizes[n]) = (u32(digits.bytes.load_le64_padded()), DecimalSize(digits.size))
+  }
+
+  Decimals { texts, sizes }
+}
+
+const decimals = Decimals.new()
 
 const max_grant_bytes = 12  // As in `,65534:65534`.
+const max_label_bytes = 6
+
+// How far a store can reach past the end of its text.
+const max_spill_bytes = 8
 
 // A terminal's prefix comes before its grant, as in `,7:`, and its label is for lists, as in `7,`.
-pub type Layout { count: Size, prefixes: Words = Words {}, labels: Words = Words {} }
-  where count <= max_terminals
+pub type Layout {
+  count: Size,
+  prefixes: Words,
+  labels: Words,
+  pub readonly network: ProofOnly<Network>,
+} where count <= max_terminals
+  claim @count == @network.count and are_laid_out(@network.terminals(), @prefixes, @labels)
 
 // Returns none if an id has too many digits.
 pub fn Layout.of(network: Network) -> Layout? {
-  var layout = Layout { count: network.count }
+  claim if result is some(layout) { layout.network == network }
+
+  var prefixes = Words {}, labels = Words {}
   for slot, terminal in network.terminals() {
+    invariant are_laid_out(network.terminals()[..slot], prefixes, labels)
+
     if terminal.id >= too_large { return none }
-    layout.prefixes.set(slot, if slot == 0 { "{terminal.id}:" } else { ",{terminal.id}:" })
-    layout.labels.set(slot, "{terminal.id},")
+    prefixes.set(slot, if slot == 0 { "{terminal.id}:" } else { ",{terminal.id}:" })
+    labels.set(slot, "{terminal.id},")
   }
 
-  layout
+  Layout { count: network.count, prefixes, labels, network: proof_only(network) }
 }
 
 // Returns the size of the line, which is at the start of `out`. It may overwrite what follows. It
@@ -55,12 +86,28 @@ pub fn Layout.write(
   edit tallies: Tallies,
 ) -> Size {
   require out.size >= frame_line.max_bytes
+  spec starved = schedule.starved.members()
+  spec capped = schedule.capped.members()
+  spec grants = schedule.grants[..@network.count]
+  proved require schedule.unused == @network.capacity - grants.sum()
+  proved require every slot in @network.count..max_terminals {
+    not starved[slot] and not capped[slot]
+  }
+
+  claim never panics except [outcome.too_many_frames]
+  claim terminates
+  claim result <= frame_line.max_bytes and out.size == (old out).size
+  claim out[..result] == frame_line.text(frame_number, @network, grants, starved, capped)
+  claim outcome.adds_frame(old tallies.starved, starved, tallies.starved)
+  claim outcome.adds_frame(old tallies.capped, capped, tallies.capped)
 
   var at: Size = 0
   put(edit out, edit at, "frame=")
   put_number(edit out, edit at, frame_number)
   put(edit out, edit at, " grants=")
+  spec heading = out[..at]
   at += @write_grants(edit out[at..], schedule.grants)
+  prove out[..at] == heading + grant_list(@network.terminals(), grants, @count)
 
   put(edit out, edit at, " unused=")
   put_units(edit out, edit at, schedule.unused)
@@ -69,18 +116,26 @@ pub fn Layout.write(
   put(edit out, edit at, " capped=")
   @put_ids(edit out, edit at, schedule.capped, edit tallies.capped)
   put(edit out, edit at, "\n")
+  proof unfold frame_line.text(frame_number, @network, grants, starved, capped)
   at
 }
 
 inline fn Layout.write_grants(self, edit out: [u8], grants: [u16; max_terminals]) -> Size {
   require out.size >= max_grant_bytes * max_terminals
+  spec terminals = @network.terminals()
+  spec granted = grants[..@count]
+  claim result <= max_grant_bytes * max_terminals
+  claim out[..result] == grant_list(terminals, granted, @count)
 
   var at: Size = 0
+  proof unfold grant_list(terminals, granted, 0)
   for slot in 0..@count {
     // This is why the stores fit, though each may spill past its text.
     invariant at <= max_grant_bytes * slot
+    invariant out[..at] == grant_list(terminals, granted, slot)
 
-    put_word(edit out, edit at, @prefixes, slot)
+    proof unfold grant_list(terminals, granted, slot + 1)
+    put_word(edit out, edit at, @prefixes, slot, proof_only(grant_prefix(slot, terminals[slot].id)))
     put_units(edit out, edit at, grants[slot])
   }
 
@@ -94,26 +149,72 @@ inline fn Layout.put_ids(
   listed: SlotSet,
   edit tally: [Int; max_terminals],
 ) {
-  start = at
-  listed.for_each(slot => {
-    put_word(edit out, edit at, @labels, slot)
-    tally[slot] += 1
-  })
+  spec terminals = @network.terminals()
+  spec is_listed = listed.members()
+  proved require at + max_label_bytes * max_terminals + max_spill_bytes <= out.size
+  proved require every slot in @count..max_terminals { not is_listed[slot] }
+  claim at <= old at + max_label_bytes * max_terminals
+  claim out[..at] == (old out)[..old at] + id_list(terminals, is_listed, @count)
+  claim outcome.adds_frame(old tally, is_listed, tally)
 
+  start = at
+  spec var done = 0
+  proof unfold id_list(terminals, is_listed, 0)
+  for w in 0..2 {
+    invariant 0 <= done <= min(@count, 64 * w) and start <= at <= start + max_label_bytes * done
+    invariant every slot in done..64 * w { not is_listed[slot] }
+    invariant out[..at] == (old out)[..start] + with_comma(id_list(terminals, is_listed, done))
+    invariant are_counted(old tally, is_listed, done, tally)
+
+    var rest = listed.words[w]
+    while rest != 0 {
+      invariant 0 <= done <= min(@count, 64 * w + 64)
+        and start <= at <= start + max_label_bytes * done
+      invariant every slot in done..64 * w { not is_listed[slot] }
+      invariant every slot in 64 * w..64 * w + 64 {
+        has_bit(rest, slot - 64 * w) == (is_listed[slot] and slot >= done)
+      }
+
+      invariant out[..at] == (old out)[..start] + with_comma(id_list(terminals, is_listed, done))
+      invariant are_counted(old tally, is_listed, done, tally)
+
+      slot = 64 * w + masks.first_set_bit(rest)
+      proof skips_unlisted(terminals, is_listed, done, slot)
+      proof unfold id_list(terminals, is_listed, slot + 1)
+      put_word(edit out, edit at, @labels, slot, proof_only(label(terminals[slot].id)))
+      outcome.count_frame(edit tally[slot])
+      spec done = slot + 1
+      rest = masks.clear_first_set_bit(rest)
+    }
+  }
+
+  proof skips_unlisted(terminals, is_listed, done, @count)
   at = max(start, at - 1)  // Drops the last comma.
 }
 
-inline fn put_word(edit out: [u8], edit at: Size, words: Words, slot: Slot) {
+inline fn put_word(
+  edit out: [u8],
+  edit at: Size,
+  words: Words,
+  slot: Slot,
+  text: ProofOnly<List<u8>>,
+) {
+  proved require at + 8 <= out.size and spells(words.texts[slot], words.sizes[slot], text)
+  claim at == old at + text.size and out[..at] == (old out)[..old at] + text
+
   out.store_le64(at, words.texts[slot])
   at += words.sizes[slot]
 }
 
 inline fn put_units(edit out: [u8], edit at: Size, units: u16) {
+  proved require at + 5 <= out.size
+  claim old at <= at <= old at + 5 and out[..at] == (old out)[..old at] + signed_decimal(units)
+
   if units < decimal_count {
-    out.store_le32(at, decimal_texts[units])
-    at += decimal_sizes[units]
+    out.store_le32(at, decimals.texts[units])
+    at += decimals.sizes[units]
   } else {
-    out.store_le32(at, decimal_texts[units / 10])
+    out.store_le32(at, decimals.texts[units / 10])
     out[at + 4] = '0' + u8(units % 10)
     at += 5
   }
