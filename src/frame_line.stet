@@ -1,5 +1,6 @@
 // Writes a frame's line of output into a fixed buffer.
 import ./bids { Units, max_terminals }
+import ./digits { put_number }
 import ./engine { Amounts }
 import ./network { Network, Terminal }
 import ./outcome { Outcome }
@@ -158,40 +159,4 @@ pub inline fn put(edit out: [u8], edit at: Size, label: [u8]) {
 
   out[at..at + label.size].copy_from(label)
   at += label.size
-}
-
-// `write_digits` would do, but it makes no claim about the digits.
-pub inline fn put_number(edit out: [u8], edit at: Size, number: Int) {
-  require number >= 0
-  proved require at + signed_decimal(number).size <= out.size
-  claim at == old at + signed_decimal(number).size
-  claim out[..at] == (old out)[..old at] + signed_decimal(number)
-  claim if number <= Units.max_value() { at <= old at + 10 }
-
-  start = at
-  at += digit_count(number)
-  var rest = number
-  for i in reverse start..at {
-    invariant rest >= 0 and out[..start] == (old out)[..start]
-    invariant i == start or signed_decimal(rest).size == i - start
-    invariant signed_decimal(number)
-      == if i == start { out[i..at] } else { signed_decimal(rest) + out[i..at] }
-
-    out[i] = '0' + u8(rest % 10)
-    rest /= 10
-  }
-}
-
-inline fn digit_count(number: Int) -> Size {
-  require number >= 0
-  claim result == signed_decimal(number).size
-
-  var count: Size = 1, rest = number
-  while rest >= 10 {
-    invariant rest >= 0 and count - 1 + signed_decimal(rest).size == signed_decimal(number).size
-
-    (count, rest) = (count + 1, rest / 10)
-  }
-
-  count
 }

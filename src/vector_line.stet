@@ -6,7 +6,8 @@ part proofs/vector_line
 
 import masks
 import ./bids { max_terminals }
-import ./frame_line { FrameNumber, grant_list, grant_prefix, id_list, put, put_number }
+import ./digits { put_number, put_units, spells }
+import ./frame_line { FrameNumber, grant_list, grant_prefix, id_list, put }
 import ./network { Network, Slot, Terminal }
 import ./outcome { Tallies }
 import ./rows { SlotSet, too_large }
@@ -23,27 +24,6 @@ data Words {
 fn Words.set(edit self, slot: Slot, text: Str) {
   (@texts[slot], @sizes[slot]) = (text.bytes.load_le64_padded(), text.size)
 }
-
-// The numbers of up to four digits, in the same form.
-const decimal_count = 10_000
-type DecimalSize = u8 where it <= 4
-
-type Decimals { texts: [u32; decimal_count], sizes: [DecimalSize; decimal_count] }
-  claim every n in 0..decimal_count { spells(@texts[n], @sizes[n], signed_decimal(n)) }
-
-fn Decimals.new() -> Decimals {
-  var texts = [u32(0); decimal_count], sizes = [DecimalSize(0); decimal_count]
-  for n in 0..decimal_count {
-    invariant every done in 0..n { spells(texts[done], sizes[done], signed_decimal(done)) }
-
-    digits = "{n}"
-    (texts[n], sizes[n]) = (u32(digits.bytes.load_le64_padded()), DecimalSize(digits.size))
-  }
-
-  Decimals { texts, sizes }
-}
-
-const decimals = Decimals.new()
 
 const max_grant_bytes = 12  // As in `,65534:65534`.
 const max_label_bytes = 6
@@ -204,18 +184,4 @@ inline fn put_word(
 
   out.store_le64(at, words.texts[slot])
   at += words.sizes[slot]
-}
-
-inline fn put_units(edit out: [u8], edit at: Size, units: u16) {
-  proved require at + 5 <= out.size
-  claim old at <= at <= old at + 5 and out[..at] == (old out)[..old at] + signed_decimal(units)
-
-  if units < decimal_count {
-    out.store_le32(at, decimals.texts[units])
-    at += decimals.sizes[units]
-  } else {
-    out.store_le32(at, decimals.texts[units / 10])
-    out[at + 4] = '0' + u8(units % 10)
-    at += 5
-  }
 }

@@ -1,11 +1,6 @@
 // What the vector writer's tables hold.
 part of vector_line
 
-// The word's low `size` bytes are the text.
-spec fn spells(word: u64, size: Int, text: [u8]) -> Bool {
-  size == text.size and size < 8 and every k in 0..size { u8.wrap(word >> (8 * k)) == text[k] }
-}
-
 spec fn label(id: Int) -> [u8] { signed_decimal(id) + "," }
 
 spec fn are_laid_out(terminals: [Terminal], prefixes: Words, labels: Words) -> Bool {
