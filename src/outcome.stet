@@ -1,6 +1,7 @@
 // Why a terminal got less than it asked for.
 import ./bids { Units, max_terminals }
-import ./network { Terminal }
+import ./engine { Amounts }
+import ./network { Network, Terminal }
 
 pub type Outcome =
   | satisfied  // It got all that it asked for.
@@ -27,10 +28,48 @@ pub spec fn flags(outcomes: [Outcome], wanted: Outcome) -> [Bool] {
   outcomes.map(each => each == wanted)
 }
 
+// Whether each slot has a terminal with the `wanted` outcome.
+pub spec fn slots(wanted: Outcome, network: Network, requests: Amounts, grants: Amounts) -> [Bool] {
+  range_list(0, max_terminals).map(slot => {
+    slot < network.count
+      and Outcome.of(network.terminals()[slot], requests[slot], grants[slot]) == wanted
+  })
+}
+
 // For each terminal, the number of frames in which it was starved, and in which it was capped.
 pub data Tallies {
   starved: [Int; max_terminals] = [0; max_terminals],
   capped: [Int; max_terminals] = [0; max_terminals],
+}
+
+// Returns each terminal's outcome, and adds them to the tallies.
+pub inline fn of_frame(
+  network: Network,
+  requests: Amounts,
+  grants: Amounts,
+  edit tallies: Tallies,
+) -> [Outcome; max_terminals] {
+  spec starved = slots(:starved, network, requests, grants)
+  spec capped = slots(:capped, network, requests, grants)
+  claim flags(result, :starved) == starved and flags(result, :capped) == capped
+  claim adds_frame(old tallies.starved, starved, tallies.starved)
+  claim adds_frame(old tallies.capped, capped, tallies.capped)
+
+  var outcomes = [Outcome.satisfied; max_terminals]
+  for slot, terminal in network.terminals() {
+    invariant every i, each in outcomes {
+      (each == :starved) == (i < slot and starved[i])
+        and (each == :capped) == (i < slot and capped[i])
+        and tallies.starved[i] == (old tallies).starved[i] + Int(each == :starved)
+        and tallies.capped[i] == (old tallies).capped[i] + Int(each == :capped)
+    }
+
+    outcomes[slot] = Outcome.of(terminal, requests[slot], grants[slot])
+    count_frames(edit tallies.starved[slot], Int(outcomes[slot] == :starved))
+    count_frames(edit tallies.capped[slot], Int(outcomes[slot] == :capped))
+  }
+
+  outcomes
 }
 
 // Each count has gone up by one if its slot is listed.
@@ -40,10 +79,10 @@ pub spec fn adds_frame(before: [Int], is_listed: [Bool], after: [Int]) -> Bool {
     and every slot, count in before { after[slot] == count + Int(is_listed[slot]) }
 }
 
-pub inline fn count_frame(edit count: Int) {
-  claim count == old count + 1
+pub inline fn count_frames(edit count: Int, frames: Int) {
+  claim count == old count + frames
 
-  count = count.checked_add(1) else too_many_frames()
+  count = count.checked_add(frames) else too_many_frames()
 }
 
 // At 8,000 frames a second, this takes 36 million years.

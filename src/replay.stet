@@ -1,9 +1,9 @@
 // The per-frame path, from a line of reports to a line of grants.
 import ./bids { max_terminals }
-import ./engine
+import ./engine { Amounts }
 import ./frame_line { FrameNumber }
 import ./network { Network }
-import ./outcome { Outcome, Tallies }
+import ./outcome { Tallies }
 import ./reports
 import ./vector_engine { Rates }
 import ./vector_line { Layout }
@@ -28,6 +28,9 @@ pub type Replay { network: Network, vectors: Vectors?, frames_done: FrameNumber,
   claim if @vectors is some(vectors) { vectors.are_for(@network) }
 
 pub fn Replay.new(network: Network) -> Replay {
+  claim never panics
+  claim result.network == network and result.frames_done == 0 and result.tallies == Tallies {}
+
   Replay { network, vectors: Vectors.of(network), frames_done: 0, tallies: Tallies {} }
 }
 
@@ -38,11 +41,41 @@ pub fn Replay.run_frame(edit self, report_line: [u8], edit out: [u8]) -> Size fa
   require out.size >= frame_line.max_bytes
   claim never allocates
   claim never frees
+  claim never panics except [outcome.too_many_frames]
+  claim terminates
+  claim @network == old @network and @frames_done == old @frames_done + 1
 
-  @frames_done += 1
+  // A bad frame is refused for the general parser's reason, and counts against no terminal.
+  claim if reports.parse(old @network, report_line) fails report {
+    fails BadFrame(bad)
+      and bad == BadFrame { number: @frames_done, report }
+      and @tallies == old @tallies
+  }
+
+  // Any other is scheduled. Whichever code runs, the line and the tallies are those of the general
+  // engine's grants, which keep the rules.
+  claim if reports.parse(old @network, report_line) returns requests {
+    grants = engine.grant(@network, requests)[..@network.count]
+    succeeds
+      and engine.keeps_the_rules(@network, requests, grants)
+      and result <= frame_line.max_bytes
+      and @records(requests, out[..result], old @tallies)
+  }
+
+  @frames_done = @frames_done.checked_add(1) else outcome.too_many_frames()
   @run_in_vectors(report_line, edit out) catch report {
     fail BadFrame { number: @frames_done, report }
   }
+}
+
+// Whether the line is the latest frame's, and that frame has been added to the `earlier` tallies.
+spec fn Replay.records(self, requests: Amounts, line: [u8], earlier: Tallies) -> Bool {
+  grants = engine.grant(@network, requests)
+  starved = outcome.slots(:starved, @network, requests, grants)
+  capped = outcome.slots(:capped, @network, requests, grants)
+  line == frame_line.text(@frames_done, @network, grants[..@network.count], starved, capped)
+    and outcome.adds_frame(earlier.starved, starved, @tallies.starved)
+    and outcome.adds_frame(earlier.capped, capped, @tallies.capped)
 }
 
 inline fn Replay.run_in_vectors(edit self, report_line: [u8], edit out: [u8]) -> Size {
@@ -60,13 +93,7 @@ fn Replay.run_generally(edit self, report_line: [u8], edit out: [u8]) -> Size
 
   requests = reports.parse(@network, report_line)
   grants = engine.grant(@network, requests)
-  var outcomes = [Outcome.satisfied; max_terminals]
-  for slot, terminal in @network.terminals() {
-    outcomes[slot] = Outcome.of(terminal, requests[slot], grants[slot])
-    @tallies.starved[slot] += Int(outcomes[slot] == :starved)
-    @tallies.capped[slot] += Int(outcomes[slot] == :capped)
-  }
-
+  outcomes = outcome.of_frame(@network, requests, grants, edit @tallies)
   frame_line.write(edit out, @frames_done, @network, grants, outcomes)
 }
 

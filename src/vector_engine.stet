@@ -92,19 +92,11 @@ pub data Schedule { grants: [u16; max_terminals], unused: u16, starved: SlotSet,
 
 // Whether this has the general engine's grants for the requests, and what follows from those.
 pub spec fn Schedule.is_for(self, network: Network, requests: Amounts) -> Bool {
-  grants = engine.grant(network, requests)[..network.count]
-  @grants[..network.count] == grants
-    and @unused == network.capacity - grants.sum()
-    and every slot in 0..max_terminals {
-      outcome = if slot < network.count {
-        Outcome.of(network.terminals()[slot], requests[slot], grants[slot])
-      } else {
-        Outcome.satisfied
-      }
-
-      @starved.members()[slot] == (outcome == :starved)
-        and @capped.members()[slot] == (outcome == :capped)
-    }
+  grants = engine.grant(network, requests)
+  @grants[..network.count] == grants[..network.count]
+    and @unused == network.capacity - grants[..network.count].sum()
+    and @starved.members() == outcome.slots(:starved, network, requests, grants)
+    and @capped.members() == outcome.slots(:capped, network, requests, grants)
 }
 
 pub simd fn Rates.schedule(self, requests: Rows) -> Schedule {

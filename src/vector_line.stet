@@ -162,7 +162,7 @@ inline fn Layout.put_ids(
       proof skips_unlisted(terminals, is_listed, done, slot)
       proof unfold id_list(terminals, is_listed, slot + 1)
       put_word(edit out, edit at, @labels, slot, proof_only(label(terminals[slot].id)))
-      outcome.count_frame(edit tally[slot])
+      outcome.count_frames(edit tally[slot], 1)
       spec done = slot + 1
       rest = masks.clear_first_set_bit(rest)
     }

@@ -342,9 +342,9 @@ proof fn Rates.is_the_engines(
 
   @grants_are_the_engines(requests, usable, grants)
   prove every slot, terminal in @network.terminals() {
-    outcome = Outcome.of(terminal, requests[slot], lanes(grants)[slot])
-    schedule.starved.members()[slot] == (outcome == :starved)
-      and schedule.capped.members()[slot] == (outcome == :capped)
+    ending = Outcome.of(terminal, requests[slot], lanes(grants)[slot])
+    schedule.starved.members()[slot] == (ending == :starved)
+      and schedule.capped.members()[slot] == (ending == :capped)
   } by {
     prove lanes(grants)[slot] < too_large
     prove lanes(usable)[slot] == min(min(requests[slot], terminal.maximum), too_large)
