@@ -3,6 +3,7 @@ part proofs/engine
 
 import ./bids { Bid, Units, goes_before, max_terminals }
 import ./network { Network, total_assured }
+import ./plain
 import ./surplus
 
 // An amount for each terminal, by its slot in the network.
@@ -48,6 +49,9 @@ pub fn grant(network: Network, requests: Amounts) -> Amounts {
     }
   }
 
+  // Beyond its assured grant, each has just what handing out one unit at a time would give it.
+  claim shares_one_at_a_time(network, requests, result)
+
   var grants = [Units(0); max_terminals], spare = network.capacity
   var offers = [Bid { wanted: 0, weight: 1 }; max_terminals]
   for slot, terminal in network.terminals() {
@@ -68,6 +72,9 @@ pub fn grant(network: Network, requests: Amounts) -> Amounts {
 
   var shares = [Units(0); max_terminals]
   surplus.share_surplus(offers[..network.count], spare, edit shares[..network.count])
+  prove shares[..network.count] == plain.shares_for(offers[..network.count], spare)[..network.count]
+  prove offers[..network.count] == bids_of(network, requests)
+  prove grants[..network.count] == assured_grants_of(network, requests)
   spec assured_grants = grants
   for slot in 0..network.count {
     invariant grants[..slot].sum() == assured_grants[..slot].sum() + shares[..slot].sum()
@@ -79,6 +86,27 @@ pub fn grant(network: Network, requests: Amounts) -> Amounts {
   }
 
   grants
+}
+
+// Whether each grant is its assured part, and its share of the rest by the plain loop.
+pub spec fn shares_one_at_a_time(network: Network, requests: Amounts, grants: Amounts) -> Bool {
+  assured = assured_grants_of(network, requests)
+  spare = network.capacity - assured.sum()
+  spare >= 0 and every slot, first in assured {
+    grants[slot] == first + plain.shares_for(bids_of(network, requests), Units(spare))[slot]
+  }
+}
+
+spec fn assured_grants_of(network: Network, requests: Amounts) -> [Units] {
+  range_list(0, network.count).map(slot => min(requests[slot], network.terminals()[slot].assured))
+}
+
+spec fn bids_of(network: Network, requests: Amounts) -> [Bid] {
+  range_list(0, network.count).map(slot => {
+    terminal = network.terminals()[slot]
+    wanted = min(requests[slot], terminal.maximum) - min(requests[slot], terminal.assured)
+    Bid { wanted: Units(wanted), weight: terminal.weight }
+  })
 }
 
 // The rules that `grant` claims, for grants that were worked out in some other way.

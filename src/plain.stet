@@ -11,6 +11,17 @@ pub fn share_surplus(bids: [Bid], surplus: Units, edit shares: [Units]) {
   }
 }
 
+// The same, in a form that a claim can call. The slots after the last bid have zeros.
+pub fn shares_for(offers: [Bid], surplus: Units) -> [Units; max_terminals] {
+  require offers.size <= max_terminals
+  claim never panics
+  claim terminates
+
+  var shares = [Units(0); max_terminals]
+  share_surplus(offers, surplus, edit shares[..offers.size])
+  shares
+}
+
 // Of the terminals that want more, finds the one with the highest weight / (share + 1). The
 // earliest wins a tie, since it has the lowest id.
 fn next_in_line(bids: [Bid], shares: [Units]) -> Size? {

@@ -55,9 +55,10 @@ pub fn Replay.run_frame(edit self, report_line: [u8], edit out: [u8]) -> Size fa
   // Any other is scheduled. Whichever code runs, the line and the tallies are those of the general
   // engine's grants, which keep the rules.
   claim if reports.parse(old @network, report_line) returns requests {
-    grants = engine.grant(@network, requests)[..@network.count]
+    grants = engine.grant(@network, requests)
     succeeds
-      and engine.keeps_the_rules(@network, requests, grants)
+      and engine.keeps_the_rules(@network, requests, grants[..@network.count])
+      and engine.shares_one_at_a_time(@network, requests, grants)
       and result <= frame_line.max_bytes
       and @records(requests, out[..result], old @tallies)
   }
