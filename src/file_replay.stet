@@ -122,6 +122,7 @@ type Worker {
   line_ends: List<u32> = [],
   first_line: List<u8> = [],
 }
+  claim @input_start >= @plan.write_unit + frame_line.max_bytes
 
 fn Worker.new(run: Replay, plan: Plan) -> Worker {
   input_start = plan.write_unit + frame_line.max_bytes + plan.growth_bytes
@@ -130,6 +131,9 @@ fn Worker.new(run: Replay, plan: Plan) -> Worker {
 }
 
 fn Worker.replay_block(edit self, file: io.File, file_size: Size, block: Size) {
+  proved require @output_end == @plan.write_unit
+  claim if succeeds { @output_end == @plan.write_unit }
+
   at = block * @plan.block_bytes
   size = min(@plan.block_bytes, file_size - at)
   is_last = at + size == file_size
@@ -153,6 +157,8 @@ fn Worker.read_block(edit self, file: io.File, at: Size, size: Size, is_last: Bo
 }
 
 fn Worker.run_frames(edit self, block: Size, size: Size) {
+  proved require @output_end == @plan.write_unit
+
   input = @buffer[@input_start..][..size]
   find_line_ends(input, edit @line_ends)
   rest = if @line_ends.last() is some(end) { input[end + 1..] } else { input }
@@ -179,6 +185,8 @@ fn Worker.run_frames(edit self, block: Size, size: Size) {
 
 // Trimming has a turn of its own, so that its copying goes on while the block before is written.
 fn Worker.write_output(edit self, block: Size, unit: BlockBytes, ends_turn: Bool) {
+  claim @output_end == @plan.write_unit and @input_start == old @input_start
+
   end = replace(edit @output_end, @plan.write_unit)
   turns.wait(TrimmingTurn, block, @plan.looks_before_sleep)
   (from, to) = Leftover.trim(edit @buffer[..end], @plan.write_unit, unit)

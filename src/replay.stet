@@ -39,6 +39,7 @@ pub data BadFrame { number: Int, report: reports.BadReport }
 // Schedules the next frame. Writes its line at the start of `out`, and returns the line's size.
 pub fn Replay.run_frame(edit self, report_line: [u8], edit out: [u8]) -> Size fails BadFrame {
   require out.size >= frame_line.max_bytes
+  proved require out.size >= frame_line.max_bytes
   claim never allocates
   claim never frees
   claim never panics except [outcome.too_many_frames]
