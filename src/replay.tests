@@ -28,17 +28,26 @@ fn model_grants(capacity: Int, terminals: [ModelTerminal], requests: [Int]) -> L
   grants
 }
 
-fn any_terminals(count: Int) -> List<ModelTerminal> {
+fn any_terminals(count: Int, first_id: Int) -> List<ModelTerminal> {
   List.filled_by(count, i => {
     assured = Sim.below(6)
     weight = sim.one_of([1, 1, 2, 3, 6, 65_535])
-    ModelTerminal { id: 3 * i + Sim.below(3), assured, maximum: assured + Sim.below(12), weight }
+    id = first_id + 3 * i + Sim.below(3)
+    ModelTerminal { id, assured, maximum: assured + Sim.below(12), weight }
   })
 }
 
 test "a replay agrees with the model" (size: u8, spare: u8, is_general: Bool) {
-  terminals = any_terminals(size % 7)
-  capacity = terminals.sum(t => t.assured) + spare % 30
+  expect_the_models_output(any_terminals(size % 7, 0), spare % 30, is_general)
+}
+
+test "a full network agrees with the model, however long its ids are" (spare: u8) {
+  first_id = sim.one_of([0, 9900, 65_400, 999_999_900, (1 << 32) - 3 * max_terminals])
+  expect_the_models_output(any_terminals(max_terminals, first_id), spare, is_general: true)
+}
+
+fn expect_the_models_output(terminals: [ModelTerminal], spare: Int, is_general: Bool) {
+  capacity = terminals.sum(t => t.assured) + spare
   var text = "capacity {capacity}\n"
   for t in reverse terminals {
     text.add("terminal {t.id} assured {t.assured} maximum {t.maximum} weight {t.weight}\n")

@@ -1,9 +1,11 @@
 #!/usr/bin/env python3
 # Runs the built program, $PROGRAM, on 128 terminals and the largest numbers. Frames of billions of
-# units can't be handed out one at a time, so this checks what must be true of the answer.
+# units can't be handed out one at a time, so this checks what must be true of the grants,
+# and compares the rest of the output with a model's.
 import os
 import random
 import subprocess
+from collections import Counter
 from fractions import Fraction
 
 MOST = 2**32 - 1
@@ -11,7 +13,7 @@ IDS = range(MOST - 127, MOST + 1)
 
 
 def replay(capacity, terminals, frames):
-    """Returns each frame's grants. A terminal is (assured, maximum, weight)."""
+    """Checks all of the output, and returns the grants. A terminal is (assured, maximum, weight)."""
     with open("pon.conf", "w") as config:
         print("capacity", capacity, file=config)
         for id, (assured, maximum, weight) in zip(IDS, terminals):
@@ -21,12 +23,40 @@ def replay(capacity, terminals, frames):
     run = subprocess.run(
         [os.environ["PROGRAM"], "pon.conf"], input=reports, capture_output=True, text=True, check=True
     )
-    lines = run.stdout.splitlines()
-    assert lines[len(frames)] == f"summary frames={len(frames)}"
-    return [
+    all_grants = [
         [int(grant.split(":")[1]) for grant in line.split()[1].split(",")]
-        for line in lines[: len(frames)]
+        for line in run.stdout.splitlines()[: len(frames)]
     ]
+    for requests, grants in zip(frames, all_grants):
+        check_frame(capacity, terminals, requests, grants)
+
+    assert run.stdout == model_output(capacity, terminals, frames, all_grants)
+    return all_grants
+
+
+def model_output(capacity, terminals, frames, all_grants):
+    lines, times_starved, times_capped = [], Counter(), Counter()
+    for number, (requests, grants) in enumerate(zip(frames, all_grants), 1):
+        starved, capped = [], []
+        for id, (_, maximum, _), request, grant in zip(IDS, terminals, requests, grants):
+            if grant < request and grant < maximum:
+                starved.append(id)
+            if grant == maximum < request:
+                capped.append(id)
+
+        lines.append(
+            f"frame={number} grants={','.join(f'{id}:{n}' for id, n in zip(IDS, grants))} "
+            f"unused={capacity - sum(grants)} "
+            f"starved={','.join(map(str, starved))} capped={','.join(map(str, capped))}\n"
+        )
+        times_starved.update(starved)
+        times_capped.update(capped)
+
+    lines.append(f"summary frames={len(frames)}\n")
+    for id in IDS[: len(terminals)]:
+        starved, capped = times_starved[id], times_capped[id]
+        lines.append(f"summary terminal={id} starved={starved} capped={capped}\n")
+    return "".join(lines)
 
 
 def check_frame(capacity, terminals, requests, grants):
@@ -50,6 +80,9 @@ for weight in [1, 65535]:
     [grants] = replay(MOST, [(0, MOST, weight)] * 128, [[MOST] * 128])
     assert grants == [2**25] * 127 + [2**25 - 1]
 
+# Every terminal is listed as starved above, and as capped here, which makes the longest lines.
+assert replay(MOST, [(0, 10**7, 1)] * 128, [[MOST] * 128]) == [[10**7] * 128]
+
 # One light terminal takes the whole frame, so the level is as high as it can be.
 assert replay(MOST - 1, [(0, MOST, 1)], [[MOST]]) == [[MOST - 1]]
 
@@ -63,5 +96,4 @@ for weights in [range(1, 4), range(65530, 65536), range(1, 65536), [1, 65535]]:
             terminals.append((assured, maximum, rng.choice(weights)))
 
         frames = [[rng.randrange(capacity >> (n % 9)) for _ in IDS] for n in range(100)]
-        for requests, grants in zip(frames, replay(capacity, terminals, frames)):
-            check_frame(capacity, terminals, requests, grants)
+        replay(capacity, terminals, frames)
