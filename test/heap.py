@@ -9,9 +9,9 @@ import shutil
 import subprocess
 import sys
 
-# Buffers grow a few times, and just when depends on timing. Each long replay has at least 90 more
+# Buffers grow a few times, and just when depends on timing. Each long replay has at least 25 more
 # reads, sleeps or blocks than the short one, so a call for each of those is well over this.
-SLACK = 30
+SLACK = 10
 
 if not shutil.which("valgrind"):
     with open(os.environ["SKIP_FILE"], "w") as reason:
@@ -31,8 +31,11 @@ CALLGRIND = [
 # uses each second once there are threads, whatever the program does.
 HEAP_CALL = re.compile(r"^cfn=rt\.caller_of_here_(?:allocate|reserve|free).*\ncalls=(\d+)", re.M)
 
+# The lines are padded, so that a few hundred of them fill many reads and blocks.
+LINE_BYTES = 16 * 1024
+
 rng = random.Random(1)
-LINES = [" ".join(f"{id}:{rng.randrange(600)}" for id in range(128)) + "\n" for _ in range(50)]
+LINES = [" ".join(f"{id}:{rng.randrange(600)}" for id in range(128)) for _ in range(10)]
 
 
 def write_config(terminals):
@@ -43,7 +46,7 @@ def write_config(terminals):
 
 
 def frames(count):
-    return [LINES[n % len(LINES)] for n in range(count)]
+    return [LINES[n % len(LINES)].ljust(LINE_BYTES - 1) + "\n" for n in range(count)]
 
 
 def start(stdin, stdout=subprocess.DEVNULL, options=(), cores=1):
@@ -96,8 +99,8 @@ without_terminals = from_file(0)
 write_config(terminals=128)
 assert from_file(0) >= without_terminals + 128
 
-check("a live pipe", from_live_pipe, 50, 500)
-check("a full pipe", from_full_pipe, 500, 8000)
-check("paced", lambda count: from_file(count, options=["--pace", "--period", "2ms"]), 300, 800)
-check("blocks on one core", from_file, 2000, 30_000)
-check("blocks on two cores", lambda count: from_file(count, cores=2), 2000, 30_000)
+check("a live pipe", from_live_pipe, 10, 60)
+check("a full pipe", from_full_pipe, 20, 200)
+check("paced", lambda count: from_file(count, options=["--pace", "--period", "30ms"]), 10, 60)
+check("blocks on one core", from_file, 64, 512)
+check("blocks on two cores", lambda count: from_file(count, cores=2), 64, 512)
