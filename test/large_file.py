@@ -64,10 +64,13 @@ def any_frame():
     return {id: rng.randint(0, rng.choice(most)) for id in reporting}
 
 
-def replay(lines, cores=4, stdout=subprocess.PIPE):
+def replay(lines, cores=4, stdout=subprocess.PIPE, lines_already_read=0):
     with open("frames", "w", encoding="utf-8") as file:
         file.write("\ufeff" + "\n".join(lines))
-    with open("frames") as file:
+    with open("frames", "rb", buffering=0) as file:
+        for _ in range(lines_already_read):
+            file.readline()
+
         return subprocess.run(
             [os.environ["PROGRAM"], "pon.conf"],
             stdin=file,
@@ -92,6 +95,16 @@ expected = model_output(frames)
 for cores in [1, 2, 4, 8]:
     run = replay(lines, cores)
     assert (run.returncode, run.stdout, run.stderr) == (0, "".join(expected), "")
+
+# A script has skipped a header. Its second line would pass for a frame if it were read again.
+header = ["recorded on line card 3", lines[0]]
+run = replay(header + lines, lines_already_read=2)
+assert (run.returncode, run.stdout, run.stderr) == (0, "".join(expected), "")
+
+# What it has skipped is most of the file, and frames are numbered from where it stopped.
+run = replay(lines[:600] + lines[:5] + ["nonsense"], lines_already_read=600)
+assert (run.returncode, run.stdout) == (1, "".join(expected[:5]))
+assert run.stderr.startswith("grants: frame 6: expected ID:UNITS")
 
 run = replay(lines[:1900] + ["2000:1"] + lines[:100] + ["nonsense"] + lines)
 assert (run.returncode, run.stdout) == (1, "".join(expected[:1900]))
