@@ -15,8 +15,6 @@ type Decimals { texts: [u32; decimal_count], sizes: [DecimalSize; decimal_count]
 fn Decimals.new() -> Decimals {
   var texts = [u32(0); decimal_count], sizes = [DecimalSize(0); decimal_count]
   for n in 0..decimal_count {
-    invariant every done in 0..n { spells(texts[done], sizes[done], signed_decimal(done)) }
-
     digits = "{n}"
     (texts[n], sizes[n]) = (u32(digits.bytes.load_le64_padded()), DecimalSize(digits.size))
   }
@@ -62,7 +60,6 @@ inline fn fill_digits(edit digits: [u8], number: u64) {
 
   var rest = number
   for i in reverse 0..digits.size {
-    invariant i == 0 or signed_decimal(rest).size == i
     invariant signed_decimal(number)
       == if i == 0 { digits } else { signed_decimal(rest) + digits[i..] }
 

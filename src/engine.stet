@@ -72,12 +72,9 @@ pub fn grant(network: Network, requests: Amounts) -> Amounts {
 
   var shares = [Units(0); max_terminals]
   surplus.share_surplus(offers[..network.count], spare, edit shares[..network.count])
-  prove shares[..network.count] == plain.shares_for(offers[..network.count], spare)[..network.count]
   prove offers[..network.count] == bids_of(network, requests)
-  prove grants[..network.count] == assured_grants_of(network, requests)
   spec assured_grants = grants
   for slot in 0..network.count {
-    invariant grants[..slot].sum() == assured_grants[..slot].sum() + shares[..slot].sum()
     invariant every i in 0..network.count {
       grants[i] == assured_grants[i] + if i < slot { shares[i] } else { 0 }
     }
@@ -143,9 +140,7 @@ pub proof fn rules_decide_the_grants(network: Network, requests: Amounts, grants
   claim grant(network, requests)[..network.count] == grants
 
   granted = grant(network, requests)[..network.count]
-  prove keeps_the_rules(network, requests, granted)
   prove every slot in 0..network.count { granted[slot] == grants[slot] } by {
-    none_has_more(network, requests, granted, grants, slot)
     none_has_more(network, requests, grants, granted, slot)
   }
 }

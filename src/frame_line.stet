@@ -100,13 +100,6 @@ pub fn write(
   put(edit out, edit at, " capped=")
   put_ids(edit out, edit at, network, outcomes, :capped)
   put(edit out, edit at, "\n")
-  proof unfold text(
-    frame_number,
-    network,
-    grants[..network.count],
-    outcome.flags(outcomes, :starved),
-    outcome.flags(outcomes, :capped),
-  )
   at
 }
 
@@ -116,10 +109,8 @@ inline fn put_grants(edit out: [u8], edit at: Size, network: Network, grants: [U
   claim at <= old at + 22 * max_terminals and out.size == (old out).size
   claim out[..at] == (old out)[..old at] + grant_list(network.terminals(), grants, network.count)
 
-  proof unfold grant_list(network.terminals(), grants, 0)
   for slot, terminal in network.terminals() {
     invariant at <= old at + 22 * slot
-    invariant out[..at] == (old out)[..old at] + grant_list(network.terminals(), grants, slot)
 
     proof unfold grant_list(network.terminals(), grants, slot + 1)
     if slot > 0 { put(edit out, edit at, ",") }

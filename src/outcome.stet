@@ -57,13 +57,6 @@ pub inline fn of_frame(
 
   var outcomes = [Outcome.satisfied; max_terminals]
   for slot, terminal in network.terminals() {
-    invariant every i, each in outcomes {
-      (each == :starved) == (i < slot and starved[i])
-        and (each == :capped) == (i < slot and capped[i])
-        and tallies.starved[i] == (old tallies).starved[i] + Int(each == :starved)
-        and tallies.capped[i] == (old tallies).capped[i] + Int(each == :capped)
-    }
-
     outcomes[slot] = Outcome.of(terminal, requests[slot], grants[slot])
     count_frames(edit tallies.starved[slot], Int(outcomes[slot] == :starved))
     count_frames(edit tallies.capped[slot], Int(outcomes[slot] == :capped))

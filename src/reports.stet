@@ -103,7 +103,6 @@ pub fn parse(network: Network, line: [u8]) -> Amounts fails BadReport {
   var at: Size = 0, next_slot: Size = 0
   spec var done = List<Report>()
   loop {
-    invariant at <= line.size
     invariant (reports_from(line, 0) is none) == (reports_from(line, at) is none)
     invariant if reports_from(line, at) is some(rest) { reports_from(line, 0) == done + rest }
     invariant are_acceptable(network, done) and are_requested(network, done, requests)
@@ -113,16 +112,12 @@ pub fn parse(network: Network, line: [u8]) -> Amounts fails BadReport {
 
     decreases line.size - at
 
-    proof unfold reports_from(line, at)
     skip_spaces(line, edit at)
     if at >= line.size { return requests }
 
     start = at
     (id, units) = read_report(line, edit at) else fail :malformed(start + 1)
     spec done += [Report { id, units }]
-    prove if reports_from(line, 0) is some(listed) {
-      done.is_prefix_of(listed) and listed[done.size - 1].id == id
-    }
 
     slot = network.slot_of(id, next_slot) else fail :unknown_terminal(id)
     if has_reported[slot] { fail :repeated_terminal(id) }

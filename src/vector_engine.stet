@@ -60,16 +60,10 @@ pub fn Rates.of(network: Network) -> Rates? {
 
   var ticks_per_round = 1
   for slot, terminal in terminals {
-    invariant 1 <= ticks_per_round <= max_ticks_per_round
     invariant every done in terminals[..slot] { ticks_per_round % done.weight == 0 }
 
     spec divisor = ticks_per_round.gcd(terminal.weight)
     proof is_common_multiple(ticks_per_round, terminal.weight, divisor)
-    prove every done in terminals[..slot] {
-      ticks_per_round * (terminal.weight / divisor) % done.weight == 0
-    } by {
-      still_divides(ticks_per_round, terminal.weight / divisor, done.weight)
-    }
 
     ticks_per_round *= terminal.weight / ticks_per_round.gcd(terminal.weight)
     if ticks_per_round > max_ticks_per_round { return none }
@@ -118,7 +112,6 @@ pub simd fn Rates.schedule(self, requests: Rows) -> Schedule {
     capped: SlotSet.of((r, k) => (grants[r][k] == usable[r][k]) & (usable[r][k] < requests[r][k])),
   }
 
-  prove @is_fair(usable, grants)
   prove every full: Amounts {
     if rows.narrows(full, requests) and engine.are_from_terminals(@network, full) {
       schedule.is_for(@network, full)
@@ -161,6 +154,8 @@ inline fn Rates.share_surplus(self, wanted: Rows, surplus: u16) -> Rows {
     invariant reached >= 0 and @are_hungry(wanted, weights, reached)
     invariant total_weight == lanes(weights).sum()
     invariant rest == surplus - settled_amounts(wanted, weights).sum()
+
+    // What's left is enough for the level that was reached, so the next level is no lower.
     invariant reached * total_weight <= rest * one_round
     decreases total_weight
 
@@ -173,7 +168,6 @@ inline fn Rates.share_surplus(self, wanted: Rows, surplus: u16) -> Rows {
     }
 
     level: Level = (u32(rest) << 16) / total_weight
-    prove level == rest * one_round / total_weight
     prove reached <= level
     (rounds, fraction) = (u16(level >> 16), u16(level & 0xffff))
     this_round = rows.filled_by((r, k) => high_product(fraction, weights[r][k]))
@@ -203,6 +197,8 @@ inline fn Rates.share_surplus(self, wanted: Rows, surplus: u16) -> Rows {
     if remaining_weight == total_weight {
       next_due =
         rows.filled_by((r, k) => multiply_add(this_round[r][k], @periods[r][k], @periods[r][k]))
+
+      // The shares fit in the surplus, and those at the end of this round would use all of it.
       proof pours_no_more(level, lanes(shares), zeros(), is_settled, lanes(weights))
       prove every weight in lanes(@weights) {
         level * weight <= (level / one_round + 1) * weight * one_round
@@ -226,7 +222,8 @@ inline fn Rates.share_surplus(self, wanted: Rows, surplus: u16) -> Rows {
 }
 
 // Adds the last few units to the shares, in the order that they're due and then by lowest id. Times
-// are in ticks from the start of the round, and `too_large` means never.
+// are in ticks from the start of the round, and `too_large` means never. The proof needs the level
+// that the shares were rounded down from.
 inline fn Rates.hand_out(
   self,
   units: u16,
@@ -246,6 +243,9 @@ inline fn Rates.hand_out(
   proof @starts_at_level(wanted, start, first_due, level)
   while left > 0 {
     invariant left >= 0 and lanes(shares).sum() + left == lanes(start).sum() + units
+
+    // All the units that are due by `time` have gone out. Only the last pass can leave some of
+    // those that are tied, and it serves the lowest ids.
     invariant @is_cut_at(wanted, shares, time, time + Int(left > 0))
     invariant @are_ties_settled(wanted, shares, time)
     invariant left == 0 or @are_next_due(wanted, shares, due, round_start)
@@ -258,7 +258,7 @@ inline fn Rates.hand_out(
     tied = SlotSet.of((r, k) => due[r][k] == now)
     winners = if tied.size() <= left { tied } else { tied.first(left) }
     prove every slot, ticks in lanes(due) { tied.members()[slot] == (ticks == now) }
-    prove tied.size() > 0 by { count_range(tied.members(), is_member => is_member) }
+    prove tied.size() > 0
     spec before = shares
     left -= winners.size()
     shares = rows.filled_by((r, k) => {
@@ -301,10 +301,6 @@ inline fn total(amounts: Rows) -> u16 {
     for k in 0..row_size { columns[k] = columns[k].saturating_add(amounts[r][k]) }
   }
 
-  prove every k in 0..row_size {
-    columns[k] == min(amounts[0][k] + amounts[1][k] + amounts[2][k] + amounts[3][k], too_large)
-  }
-
   for k in 0..row_size {
     invariant min(sum, too_large) == min(
       amounts[0][..k].sum() + amounts[1][..k].sum() + amounts[2][..k].sum() + amounts[3][..k].sum(),
@@ -314,7 +310,6 @@ inline fn total(amounts: Rows) -> u16 {
     sum += columns[k]
   }
 
-  proof unfold lanes(amounts)
   narrow(sum)
 }
 
@@ -330,7 +325,6 @@ inline fn least(amounts: Rows) -> u16 {
 
     invariant lowest == too_large or lanes(amounts).has(lowest)
 
-    prove every r in 0..row_count { lanes(amounts)[r * row_size + k] == amounts[r][k] }
     lowest = min(lowest, min(min(amounts[0][k], amounts[1][k]), min(amounts[2][k], amounts[3][k])))
   }
 

@@ -96,7 +96,6 @@ pub fn Layout.write(
   put(edit out, edit at, " capped=")
   @put_ids(edit out, edit at, schedule.capped, edit tallies.capped)
   put(edit out, edit at, "\n")
-  proof unfold frame_line.text(frame_number, @network, grants, starved, capped)
   at
 }
 
@@ -108,13 +107,13 @@ inline fn Layout.write_grants(self, edit out: [u8], grants: [u16; max_terminals]
   claim out[..result] == grant_list(terminals, granted, @count)
 
   var at: Size = 0
-  proof unfold grant_list(terminals, granted, 0)
   for slot in 0..@count {
     // This is why the stores fit, though each may spill past its text.
     invariant at <= max_grant_bytes * slot
+
+    // Nothing that has spilled is left in the line.
     invariant out[..at] == grant_list(terminals, granted, slot)
 
-    proof unfold grant_list(terminals, granted, slot + 1)
     put_word(edit out, edit at, @prefixes, slot, proof_only(grant_prefix(slot, terminals[slot].id)))
     put_units(edit out, edit at, grants[slot])
   }
@@ -139,7 +138,6 @@ inline fn Layout.put_ids(
 
   start = at
   spec var done = 0
-  proof unfold id_list(terminals, is_listed, 0)
   for w in 0..2 {
     invariant 0 <= done <= min(@count, 64 * w) and start <= at <= start + max_label_bytes * done
     invariant every slot in done..64 * w { not is_listed[slot] }

@@ -71,8 +71,6 @@ pub simd fn Parser.parse(edit self, line: [u8]) -> Rows? {
 
   words = line.trim()
   spec lead = reports.spaces_end(line, 0)
-  proof trims_spaces(line)
-  proof unfold reports.reports_from(line, 0)
   if words.is_empty() { return rows.all_zero }
   if words.size > max_line_bytes { return none }
 
@@ -80,15 +78,12 @@ pub simd fn Parser.parse(edit self, line: [u8]) -> Rows? {
   @text[overlap..][..words.size].copy_from(words)
   @text[overlap + words.size..][..window_bytes].copy_from(line_end)
   spec last = overlap + words.size
-  prove is_padded(line, @text, lead - overlap, last)
   prove every at in last + 1..last + window_bytes { @text[at].is_digit() }
 
   var count: Size = 0, fifth_digits = [u8(0); max_numbers], at: Size = 0
-  proof unfold numbers_before(@text, overlap)
   while at <= words.size {
-    invariant at <= words.size + stride and count <= max_numbers
+    // Each number that ends before this window has been noted, over any earlier line's.
     invariant is_scanned(@text, at + overlap, count, fifth_digits, @tails)
-    invariant every i in count..max_numbers { fifth_digits[i] == 0 }
 
     count = try scan_window(@text, at, count, edit fifth_digits, edit @tails)
     at += stride
@@ -246,6 +241,7 @@ inline fn copy_tails(window: [u8], ends: u64, edit tails: [u32]) {
   starts = ends >> tail_bytes
   var rest = starts
   for i in 0..usual_numbers {
+    // Pass i copies the tail of the window's number i, if it has that many.
     invariant bits.is_rest(starts, i, rest) and has_tails(window, starts, tails, i)
 
     proof bits.visits_in_order(starts, i, rest)

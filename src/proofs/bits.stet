@@ -27,10 +27,7 @@ pub proof fn count_without(mask: u64, part: u64, n: Int) {
 
   claim count_ones(mask ^ part, n) == count_ones(mask, n) - count_ones(part, n)
 
-  if n > 0 {
-    count_without(mask, part, n - 1)
-    prove has_bit(mask ^ part, n - 1) == (has_bit(mask, n - 1) != has_bit(part, n - 1)) by bits
-  }
+  if n > 0 { count_without(mask, part, n - 1) }
 }
 
 // How many of the mask's bits are set below bit `k`.
@@ -53,8 +50,6 @@ proof fn below_is_count(mask: u64, k: Int) {
 pub proof fn counts_from(mask: u64, k: Int) {
   require 0 <= k < 64
   claim (mask >> k).count_ones() == mask.count_ones() - below(mask, k)
-
-  below_is_count(mask, k)
 }
 
 // Each bit that's set has a different number of them below it.
@@ -65,19 +60,6 @@ pub proof fn counts_rise(mask: u64) {
   }
 
   below_is_count(mask, 64)
-  prove every k in 0..65 {
-    every j in 0..k { below(mask, j) + Int(has_bit(mask, j)) <= below(mask, k) }
-  } by {
-    count_rises(mask, j, k)
-  }
-}
-
-proof fn count_rises(mask: u64, j: Int, k: Int) {
-  require 0 <= j < k <= 64
-  claim below(mask, j) + Int(has_bit(mask, j)) <= below(mask, k)
-
-  unfold below(mask, k)
-  if j < k - 1 { count_rises(mask, j, k - 1) }
 }
 
 pub proof fn shift_keeps_counts(mask: u64, shift: Int) {
@@ -85,12 +67,7 @@ pub proof fn shift_keeps_counts(mask: u64, shift: Int) {
   claim every k in shift..64 { has_bit(mask >> shift, k - shift) == has_bit(mask, k) }
   claim every k in shift..65 { below(mask >> shift, k - shift) == below(mask, k) }
 
-  prove every k in 0..shift + 1 { below(mask, k) == 0 } by { unfold below(mask, k) }
-  prove every k in shift..64 { has_bit(mask >> shift, k - shift) == has_bit(mask, k) }
-  prove every k in shift..65 { below(mask >> shift, k - shift) == below(mask, k) } by {
-    unfold below(mask, k)
-    unfold below(mask >> shift, k - shift)
-  }
+  prove every k in 0..shift + 1 { below(mask, k) == 0 }
 }
 
 // `rest` is the mask without the lowest `visited` of its set bits.

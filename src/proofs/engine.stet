@@ -9,14 +9,6 @@ proof fn none_has_more(network: Network, requests: Amounts, a: [Units], b: [Unit
   claim a[slot] <= b[slot]
 
   if a[slot] > b[slot] {
-    prove every other in 0..network.count { b[other] <= a[other] } by {
-      if b[other] > a[other] {
-        (one, two) = (network.terminals()[slot], network.terminals()[other])
-        scaling_keeps_order(b[slot] - one.assured + 1, a[slot] - one.assured, two.weight)
-        scaling_keeps_order(a[other] - two.assured + 1, b[other] - two.assured, one.weight)
-      }
-    }
-
-    surplus.equal_if_as_large(b, a)
+    prove every other in 0..network.count { b[other] <= a[other] }
   }
 }

@@ -74,11 +74,11 @@ proof fn cut_is_in_turn(bids: [Bid], shares: [Units], low: Int, high: Int, cutof
   }
 }
 
-pub spec fn is_within(partial: [Units], shares: [Units]) -> Bool {
+spec fn is_within(partial: [Units], shares: [Units]) -> Bool {
   partial.size == shares.size and every slot in 0..shares.size { partial[slot] <= shares[slot] }
 }
 
-pub proof fn equal_if_as_large(partial: [Units], shares: [Units]) {
+proof fn equal_if_as_large(partial: [Units], shares: [Units]) {
   require is_within(partial, shares)
   claim partial.sum() <= shares.sum()
   claim if partial.sum() == shares.sum() { partial == shares }

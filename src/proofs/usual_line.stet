@@ -50,21 +50,12 @@ proof fn counts_the_window(text: [u8], at: Int, ends: u64) {
   claim every end in at + overlap..at + window_bytes + 1 {
     numbers_before(text, end) == numbers_before(text, at + overlap) + bits.below(ends, end - at)
   }
-
-  prove every k in 0..overlap + 1 { bits.below(ends, k) == 0 } by { unfold bits.below(ends, k) }
-  prove every end in at + overlap..at + window_bytes + 1 {
-    numbers_before(text, end) == numbers_before(text, at + overlap) + bits.below(ends, end - at)
-  } by {
-    unfold numbers_before(text, end)
-    unfold bits.below(ends, end - at)
-  }
 }
 
 proof fn digits_end_no_numbers(text: [u8], from: Int, to: Int) {
   require overlap <= from <= to <= text.size, every at in from..to { text[at].is_digit() }
   claim numbers_before(text, to) == numbers_before(text, from)
 
-  unfold numbers_before(text, to)
   if from < to { digits_end_no_numbers(text, from, to - 1) }
 }
 
@@ -89,24 +80,11 @@ spec fn are_read(text: [u8], last: Int, numbers: [u16]) -> Bool {
   }
 }
 
-proof fn tail_has_the_bytes(text: [u8], end: Int) {
-  require tail_bytes <= end <= text.size
-
-  spec tail = text.load_le32(end - tail_bytes)
-  claim u8.wrap(tail) == text[end - 4] and u8.wrap(tail >> 8) == text[end - 3]
-  claim u8.wrap(tail >> 16) == text[end - 2] and u8(tail >> 24) == text[end - 1]
-}
-
 proof fn short_number(text: [u8], start: Int, end: Int) {
   require overlap <= start < end <= text.size, end <= start + 5, not text[start - 1].is_digit()
   require every at in start..end { text[at].is_digit() }
-  claim value_of_digits(text[start..end], 10) == number_before(text, end) by { cases end - start }
+  claim value_of_digits(text[start..end], 10) == number_before(text, end)
   claim number_before(text, end) < 100_000
-
-  prove every to in start + 1..end + 1 {
-    value_of_digits(text[start..to], 10)
-      == value_of_digits(text[start..to - 1], 10) * 10 + (text[to - 1] - '0')
-  }
 }
 
 // The text has the line without its outer spaces, `shift` bytes earlier, and then a space at
@@ -132,11 +110,8 @@ proof fn reads_number(line: [u8], text: [u8], shift: Int, last: Int, numbers: [u
     and numbers[index] == min(number, too_large)
 
   digits_end_no_numbers(text, start, end)
-  unfold numbers_before(text, end + 1)
-  prove end <= last and is_usual_end(text, end, index)
   short_number(text, start, end)
   prove line[start + shift..end + shift] == text[start..end]
-  prove reports.digits_end(line, start + shift) == end + shift
 }
 
 spec fn are_pairs(listed: [Report], numbers: [u16], first: Int) -> Bool {
@@ -172,13 +147,9 @@ proof fn reads_reports(
   reads_number(line, text, shift, last, numbers, start)
   end = reports.digits_end(text, colon + 1)
   reads_number(line, text, shift, last, numbers, colon + 1)
-  prove reports.spaces_end(line, at) == start + shift
   prove reports.report_at(line, start + shift) is some((_, after)) and after == end + shift
-  unfold reports.reports_from(line, at)
   if end < last {
     reads_reports(line, text, shift, last, numbers, end + 1, end + shift)
-  } else {
-    unfold reports.reports_from(line, end + shift)
   }
 }
 
@@ -193,14 +164,7 @@ proof fn Parser.has_the_requests(
   require are_matched(lanes(@ids), numbers, listed.size, lanes(requests))
   claim rows.narrows(reports.parse(@network, line), requests)
 
-  prove every i, report in listed { report.id == numbers[2 * i] }
   prove reports.are_acceptable(@network, listed)
-}
-
-proof fn trims_spaces(line: [u8]) {
-  spec (start, size) = (reports.spaces_end(line, 0), line.trim().size)
-  claim start + size <= line.size and line.trim() == line[start..start + size]
-  claim reports.spaces_end(line, start + size) == line.size
 }
 
 proof fn reads_the_noted(
@@ -219,12 +183,4 @@ proof fn reads_the_noted(
   require is_scanned(text, until, count, fifth_digits, tails)
   require every i, number in numbers { number == read_number(fifth_digits[i], tails[i]) }
   claim are_read(text, last, numbers)
-
-  prove every end in overlap..last + 1 {
-    if not text[end].is_digit() {
-      numbers[numbers_before(text, end)] == min(number_before(text, end), too_large)
-    }
-  } by {
-    tail_has_the_bytes(text, end)
-  }
 }

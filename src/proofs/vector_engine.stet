@@ -162,9 +162,6 @@ proof fn first_due_fits(level: Int, weight: Int, period: Int, ticks: Int) {
   spec first_due = (offer(level % one_round, weight) + 1) * period
   claim first_due <= ticks
   claim level / one_round * ticks + first_due == (offer(level, weight) + 1) * period
-
-  offer_in_parts(level, weight)
-  scaling_keeps_order(offer(level % one_round, weight) + 1, weight, period)
 }
 
 proof fn Rates.starts_at_level(self, wanted: Rows, shares: Rows, due: Rows, level: Level) {
@@ -186,7 +183,6 @@ proof fn Rates.starts_at_level(self, wanted: Rows, shares: Rows, due: Rows, leve
     if weight > 0 {
       level_in_ticks(level, weight, period, @ticks_per_round)
       first_due_fits(level, weight, period, @ticks_per_round)
-      scaling_keeps_order(share, offer(level, weight), period)
     }
   }
 }
@@ -237,9 +233,6 @@ proof fn ticks_keep_order(
   require weight > 0, period > 0, other_weight > 0, weight * period == other_weight * other_period
   claim if unit * period < other_unit * other_period { unit * other_weight < other_unit * weight }
   claim if unit * period == other_unit * other_period { unit * other_weight == other_unit * weight }
-
-  scaling_keeps_order(unit * period, other_unit * other_period, other_weight)
-  scaling_keeps_order(unit * other_weight, other_unit * weight, period)
 }
 
 proof fn Rates.cut_is_in_turn(self, wanted: Rows, shares: Rows, time: Int) {
@@ -291,18 +284,9 @@ proof fn sums_like_terminals(amounts: [u16], terminals: [Terminal], field: fn(Te
   }
 }
 
-proof fn still_divides(ticks: Int, factor: Int, weight: Int) {
-  require ticks > 0, factor > 0, weight > 0, ticks % weight == 0
-  claim ticks * factor % weight == 0
-
-  prove ticks * factor == ticks / weight * factor * weight
-}
-
 proof fn is_common_multiple(ticks: Int, weight: Int, divisor: Int) {
   require ticks > 0, weight > 0, divisor > 0, ticks % divisor == 0, weight % divisor == 0
   claim weight / divisor > 0 and ticks * (weight / divisor) % weight == 0
-
-  prove ticks * (weight / divisor) == ticks / divisor * weight
 }
 
 // No grant reaches `too_large`, so it makes no difference that larger amounts were cut down to it.
@@ -345,10 +329,6 @@ proof fn Rates.is_the_engines(
     ending = Outcome.of(terminal, requests[slot], lanes(grants)[slot])
     schedule.starved.members()[slot] == (ending == :starved)
       and schedule.capped.members()[slot] == (ending == :capped)
-  } by {
-    prove lanes(grants)[slot] < too_large
-    prove lanes(usable)[slot] == min(min(requests[slot], terminal.maximum), too_large)
-    prove lanes(grants)[slot] <= lanes(usable)[slot]
   }
 
   prove every slot in @network.count..max_terminals {

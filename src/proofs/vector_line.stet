@@ -34,6 +34,5 @@ proof fn skips_unlisted(terminals: [Terminal], is_listed: [Bool], from: Int, to:
   require every slot in from..to { not is_listed[slot] }
   claim id_list(terminals, is_listed, to) == id_list(terminals, is_listed, from)
 
-  unfold id_list(terminals, is_listed, to)
   if from < to { skips_unlisted(terminals, is_listed, from, to - 1) }
 }

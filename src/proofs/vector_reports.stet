@@ -1,4 +1,4 @@
-// Why the vector parser reads what the general one does.
+// What the vector parser finds in one window, and how it matches reports to terminals.
 part of vector_reports
 
 // A number is followed by a colon if it's an id, and otherwise by a space.
@@ -50,7 +50,7 @@ proof fn separators_take_turns(colons: u64, spaces: u64, earlier: Size) {
   odd = u64(earlier & 1)
   borrows = (spaces -% colons -% u64(odd << overlap)) ^ ends
   borrows_flip(colons, spaces, odd, borrows)
-  prove every k in 0..overlap + 1 { bits.below(ends, k) == 0 } by { unfold bits.below(ends, k) }
+  prove every k in 0..overlap + 1 { bits.below(ends, k) == 0 }
   prove every k in overlap..window_bytes {
     has_bit(borrows, k) == ((earlier + bits.below(ends, k)) % 2 == 1)
   } by {
