@@ -71,12 +71,12 @@ inline fn fill_digits(edit digits: [u8], number: u64) {
 inline fn digit_count(number: u64) -> Size {
   claim result == signed_decimal(number).size
 
-  var count: Size = 1, rest = number
-  while rest >= 10 {
-    invariant count - 1 + signed_decimal(rest).size == signed_decimal(number).size
+  var count: Size = 0, rest = number
+  while rest >= decimal_count {
+    invariant count + signed_decimal(rest).size == signed_decimal(number).size
 
-    (count, rest) = (count + 1, rest / 10)
+    (count, rest) = (count + 4, rest / decimal_count)
   }
 
-  count
+  count + decimals.sizes[Int(rest)]
 }
