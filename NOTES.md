@@ -22,6 +22,7 @@
 5. The surplus is shared exactly as handing out one unit at a time, by weight and then lowest id,
    would share it.
 6. Turning a frame's reports into grants never touches the heap.
+7. No line of reports can crash or hang a replay.
 
 ## Other rules
 - Each frame stands alone. A request that isn't met, and credit toward a unit, don't carry over, so
@@ -30,6 +31,8 @@
   terminal an assured rate above its maximum. It may have no terminals.
 - A terminal's fields come in the order shown, and all are required. `#` starts a comment in the
   configuration, but not in the frames, so a frame's number is always its line number.
+- If the start of standard input has already been read, as by a script that skips a header, the
+  replay takes only the rest, a line at a time. The first line of that is frame 1.
 - Reports may come in any order. Output lists terminals in order of id.
 - A frame is bad if a report is malformed, names an unknown terminal, or is a terminal's second. The
   run stops there. Earlier frames have been printed, and there's no summary.

@@ -57,39 +57,49 @@ same output.
   every id are below 65535, the weights add up to at most 65535, and their least common multiple is
   at most 32767. It passes a line to the general parser unless its reports are in order of id, one
   space apart, with at most five digits in a number.
-- **The general code** serves every other network, and takes 6 to 12 µs a frame.
+- **The general code** serves every other network, and takes about 7 µs a frame, or 17 µs with the
+  longest numbers.
 
 ## What's proved
 
-These hold for every configuration and every frame's requests.
+No frame is scheduled under a configuration whose assured rates add up to more than its capacity
+(src/network.stet).
 
-- No frame is scheduled under a configuration whose assured rates add up to more than its capacity
-  (src/network.stet).
-- Going from a line of reports to its line of output never allocates or frees (src/replay.stet).
-
-These are proved for the general code only. Most networks get the vector code, for which they're
-only tested.
+The rest is proved of `Replay.run_frame` in src/replay.stet, which turns a line of reports into a
+line of output in every replay. It holds for every network and every line, for both the vector code
+and the general code, and whatever lines came before.
 
 - Every terminal gets at least the lesser of its request and its assured rate, and no more than its
-  request or its maximum (src/engine.stet).
+  request or its maximum.
 - A frame's grants never add up to more than its capacity, and they fill it unless every terminal
   has reached its request or its maximum.
-- The batched sharing in src/surplus.stet gives exactly what the one-unit-at-a-time loop in
-  src/plain.stet gives. No terminal is passed over for a unit that was due to it by weight and id.
-- No line of reports can crash the code that reads it or the code that works out its grants.
+- The surplus is shared exactly as the one-unit-at-a-time loop in src/plain.stet shares it. No
+  terminal is passed over for a unit that was due to it by weight and id.
+- A line is accepted if and only if it's made of `ID:UNITS` reports from known terminals, with none
+  from the same terminal twice. Each terminal then requests what it reported, or nothing.
+- The line of output has just those grants, the unused units, and the terminals that are starved or
+  capped as NOTES.md defines them. Each of those terminals' counts goes up by one, and no other does.
+- That line fits its buffer, along with the bytes that are written past its end. Every caller leaves
+  that much room.
+- It never allocates or frees, and always ends. It can't crash, unless a count of frames passes
+  2^63 - 1.
 
 ## What's only tested
 
-- That the vector code reads the same requests, gives the same grants and writes the same lines as
-  the general code, and doesn't crash or hang.
-- That the configuration's text and the reports are read as the right numbers, that the grants are
-  printed rightly, and which terminals are starved or capped. The whole output is compared with a
-  separate model's, and test/limits.py checks the grants for 128 terminals and the largest numbers.
-- That several cores write what one would, and stop at the first bad frame. The tests race them in
-  a simulation, and test/large_file.py runs them on the built program.
-- Pacing, and keeping up with 8,000 frames a second (test/frame_rate.sh).
-- That an output line fits its fixed buffer, which is also checked at run time.
+The proofs stop at one line in and one line out.
 
-Reading standard input and writing standard output are outside the proof about the heap. They reuse
-their buffers, and a count by hand showed no more allocations for a file of 480,000 frames than for
-one of 48,000.
+- That the configuration's text is read as the right numbers.
+- That the input is cut into the right lines, even if some of it has been read already, and that
+  each frame's line is printed once and in order.
+- That several cores number and write the frames as one would, and stop at the first bad frame. The
+  tests race them in a simulation, and test/large_file.py runs them on the built program.
+- The summary, the exit codes, and which reason is given for a bad frame. The whole output is
+  compared with a separate model's, and test/limits.py checks it for 128 terminals and the largest
+  numbers.
+- That reading and writing use the heap no more for a long replay than for a short one, from a pipe,
+  paced or in blocks. test/heap.py counts the program's calls, and not those that Stet's runtime
+  makes for itself. It's skipped if Valgrind isn't installed.
+- That ordinary networks and lines do get the vector code.
+- Pacing, and that both versions keep up with 8,000 frames a second (test/frame_rate.sh).
+
+Other indexes and sums in the code that reads and writes are checked at run time.

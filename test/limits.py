@@ -13,7 +13,7 @@ IDS = range(MOST - 127, MOST + 1)
 
 
 def replay(capacity, terminals, frames):
-    """Checks all of the output, and returns the grants. A terminal is (assured, maximum, weight)."""
+    """Checks the output, and returns the grants. A terminal is (assured, maximum, weight)."""
     with open("pon.conf", "w") as config:
         print("capacity", capacity, file=config)
         for id, (assured, maximum, weight) in zip(IDS, terminals):
