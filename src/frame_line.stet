@@ -112,6 +112,9 @@ inline fn put_grants(edit out: [u8], edit at: Size, network: Network, grants: [U
   for slot, terminal in network.terminals() {
     invariant at <= old at + 22 * slot
 
+    // The earlier terminals' grants have been written.
+    invariant out[..at] == (old out)[..old at] + grant_list(network.terminals(), grants, slot)
+
     proof unfold grant_list(network.terminals(), grants, slot + 1)
     if slot > 0 { put(edit out, edit at, ",") }
     put_number(edit out, edit at, terminal.id)
