@@ -41,7 +41,8 @@ The output has a line for each frame, and then the number of frames in which eac
     tmp/grants --pace --period 500ms examples/pon.conf < examples/frames.txt
 
 It exits with 1 for a bad frame, and with 2 for a bad option, a configuration that's refused, input
-that can't be read or output that can't be written.
+that can't be read or output that can't be written. Lost output gives 2 even if there's a bad frame
+too.
 
 ## Speed
 

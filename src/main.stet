@@ -57,6 +57,11 @@ fn replay_lines(edit run: Replay, period: Period?) {
   })
 }
 
+// Fails if any output was lost, now or earlier.
+fn flush_output() {
+  io.with_stdout(_ => {})
+}
+
 fn report_error(exit_code: u8, message: Str) -> u8 {
   io.report(exit_code, "grants: {system.unquoted_line(message)}")
 }
@@ -69,6 +74,8 @@ fn main() -> u8 {
 
   period: Period? = if options.pace { options.period else default_period } else { none }
   replay_input(configured, period) catch e {
+    // Exiting with 1 says that the earlier frames were written, but some may still be buffered.
+    flush_output() catch lost { return report_error(2, lost.unquoted()) }
     return match e {
       BadFrame(bad) => report_error(1, "frame {bad.number}: {bad.report}")
       io.Error(error) => report_error(2, error.unquoted())
