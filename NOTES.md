@@ -11,6 +11,9 @@
   and had asked for more. It can't be both in one frame.
 - **What's the real frame rate?** The network is invented, so a frame is taken to last 125 µs, as in
   GPON, and an option changes that.
+- **How long can a line of reports be?** The spec sets no limit, but rule 7 needs one, so it's 1 MiB.
+  The longest line without padding is under 3 KB. Allowing any length would take a parser that reads
+  a line in pieces.
 
 ## Rules that must always hold
 1. A configuration whose assured rates add up to more than the capacity is refused before the first
@@ -34,8 +37,9 @@
 - If the start of standard input has already been read, as by a script that skips a header, the
   replay takes only the rest, a line at a time. The first line of that is frame 1.
 - Reports may come in any order. Output lists terminals in order of id.
-- A frame is bad if a report is malformed, names an unknown terminal, or is a terminal's second. The
-  run stops there. Earlier frames have been printed, and there's no summary.
+- A frame is bad if its line is too long, or if a report is malformed, names an unknown terminal, or
+  is a terminal's second. The run stops there. Earlier frames have been printed, and there's no
+  summary.
 - A paced frame is due a whole number of periods after the first, and is never written early. If
   input or output stalls, the overdue frames follow at once, and none is dropped.
 - When a large file is replayed unpaced, output comes in pieces that may end partway through a line.

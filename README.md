@@ -19,7 +19,7 @@ from 0 to 4294967295, and weights are from 1 to 65535.
     terminal 7 assured 0 maximum 100 weight 1
 
 Each line of standard input is one frame of `ID:UNITS` reports. A terminal that doesn't report
-requests nothing, so an empty line is an idle frame.
+requests nothing, so an empty line is an idle frame. A line can have up to 1 MiB, with its ending.
 
     1:80 2:20 7:5
 
@@ -76,8 +76,9 @@ and the general code, and whatever lines came before.
   has reached its request or its maximum.
 - The surplus is shared exactly as the one-unit-at-a-time loop in src/plain.stet shares it. No
   terminal is passed over for a unit that was due to it by weight and id.
-- A line is accepted if and only if it's made of `ID:UNITS` reports from known terminals, with none
-  from the same terminal twice. Each terminal then requests what it reported, or nothing.
+- A line that has been read is accepted if and only if it's made of `ID:UNITS` reports from known
+  terminals, with none from the same terminal twice. Each terminal then requests what it reported,
+  or nothing.
 - The line of output has just those grants, the unused units, and the terminals that are starved or
   capped as NOTES.md defines them. Each of those terminals' counts goes up by one, and no other does.
 - That line fits its buffer, along with the bytes that are written past its end. Every caller leaves
@@ -92,6 +93,7 @@ The proofs stop at one line in and one line out.
 - That the configuration's text is read as the right numbers.
 - That the input is cut into the right lines, even if some of it has been read already, and that
   each frame's line is printed once and in order.
+- That a line of over 1 MiB is refused before it can take much memory (test/long_lines.py).
 - That several cores number and write the frames as one would, and stop at the first bad frame. The
   tests race them in a simulation, and test/large_file.py runs them on the built program.
 - The summary, the exit codes, and which reason is given for a bad frame. The whole output is

@@ -8,6 +8,7 @@ import io
 import masks
 import ./frame_line
 import ./replay { BadFrame, Replay }
+import ./reports
 import ./turns { Turn }
 
 pub type BlockBytes = Int where 1 <= it <= 1 << 30
@@ -24,7 +25,10 @@ pub data Plan {
 
   // A turn usually comes sooner than a sleeping core could be woken.
   looks_before_sleep: Size = 20_000,
-}
+
+  // A block is no longer than this, so only a line that spans blocks can be too long.
+  max_line_bytes: Size = reports.max_line_bytes,
+} where block_bytes <= max_line_bytes
 
 const sample_bytes = 16 * 1024
 const min_block_bytes = 32 * 1024
@@ -79,6 +83,13 @@ pub fn run(file: io.File, size: Size, start: Replay, plan: Plan) fails BadFrame 
 
 port type InputSoFar { total: Replay, frames: Int = 0, unfinished_line: List<u8> = [] }
 
+// Fails if the unfinished line would be too long with `more_bytes` from the next block.
+pub fn InputSoFar.check_length(self, more_bytes: Size, max_line_bytes: Size) fails BadFrame {
+  if @unfinished_line.size + more_bytes > max_line_bytes {
+    fail BadFrame { number: @frames + 1, report: :line_too_long }
+  }
+}
+
 // Takes in a block that has `frames` line ends, followed by `rest`. Puts the beginning of its first
 // line in `line`, and returns the number of frames before it.
 pub fn InputSoFar.add_block(edit self, frames: Int, rest: [u8], edit line: List<u8>) -> Int {
@@ -126,7 +137,7 @@ type Worker {
 
 fn Worker.new(run: Replay, plan: Plan) -> Worker {
   input_start = plan.write_unit + frame_line.max_bytes + plan.growth_bytes
-  buffer = List.filled(input_start + plan.block_bytes + 1, u8(0))
+  buffer = List.filled(input_start + plan.block_bytes, u8(0))
   Worker { plan, run, buffer, input_start, output_end: plan.write_unit }
 }
 
@@ -137,7 +148,10 @@ fn Worker.replay_block(edit self, file: io.File, file_size: Size, block: Size) {
   at = block * @plan.block_bytes
   size = min(@plan.block_bytes, file_size - at)
   is_last = at + size == file_size
-  @run_frames(block, @read_block(file, at, size, is_last)) catch e {
+  {
+    if file.read_at(at, edit @buffer[@input_start..][..size]) < size { fail file.error(:busy) }
+    @run_frames(block, size, is_last)
+  } catch e {
     // A failure waits for its turn and keeps it, so the earliest in the file is the one reported.
     @write_output(block, 1, ends_turn: false)
     fail e
@@ -146,24 +160,19 @@ fn Worker.replay_block(edit self, file: io.File, file_size: Size, block: Size) {
   @write_output(block, if is_last { 1 } else { @plan.write_unit }, ends_turn: true)
 }
 
-// Returns the size of the input. The file's last line is given an ending if it has none.
-fn Worker.read_block(edit self, file: io.File, at: Size, size: Size, is_last: Bool) -> Size {
-  edit input = @buffer[@input_start..]
-  if file.read_at(at, edit input[..size]) < size { fail file.error(:busy) }
-  if not is_last or input[size - 1] == '\n' { return size }
-
-  input[size] = '\n'
-  size + 1
-}
-
-fn Worker.run_frames(edit self, block: Size, size: Size) {
+fn Worker.run_frames(edit self, block: Size, size: Size, is_last: Bool) {
   proved require @output_end == @plan.write_unit
 
   input = @buffer[@input_start..][..size]
   find_line_ends(input, edit @line_ends)
+  first_bytes = if @line_ends.first() is some(end) { end + 1 } else { size }
   rest = if @line_ends.last() is some(end) { input[end + 1..] } else { input }
 
+  // The file's last line needn't have an ending.
+  if is_last and not rest.is_empty() { @line_ends.push(u32(size)) }
+
   turns.wait(NumberingTurn, block, @plan.looks_before_sleep)
+  Progress.check_length(first_bytes, @plan.max_line_bytes)
   earlier = Progress.add_block(@line_ends.size, rest, edit @first_line)
   NumberingTurn.pass()
   @run.resume_after(earlier)

@@ -86,6 +86,28 @@ test "it doesn't matter where the blocks are cut" (_run: u8) with scenarios {
   )
 }
 
+test "the first line that's too long stops the run, wherever the blocks are cut" (_run: u8)
+    with scenarios {
+  max_line_bytes = 12
+  var lines =
+    List.filled_by(Sim.below(6), _ => " ".repeat(sim.one_of([0, 5, 11, 11, 12, 40])) + "\n")
+  lines.push(" ".repeat(sim.one_of([0, 12, 13])))
+  plan = Plan { ..small_plan(1 + Sim.below(4), 1 + Sim.below(max_line_bytes)), max_line_bytes }
+  with_frames(
+    lines.join(""),
+    () => replay_by_blocks(plan),
+    () => {
+      var expected = run_command("", program: "by_lines")
+      if lines.find_where(line => line.size > max_line_bytes) is some(good) {
+        stdout = expected.stdout.lines()[..good].map(line => "{line}\n").join("")
+        expected = CommandResult { exit_code: 1, stdout, stderr: "frame {good + 1}\n" }
+      }
+
+      expect run_command("") == expected
+    },
+  )
+}
+
 test "a block's output may be much longer than its buffer" with scenarios {
   with_frames(
     "\n".repeat(200),

@@ -12,6 +12,7 @@ import ./frame_line
 import ./network { Network }
 import ./pacer { Pacer, Period }
 import ./replay { BadFrame, Replay }
+import ./reports
 
 const default_period = 125us
 
@@ -47,11 +48,15 @@ fn replay_lines(edit run: Replay, period: Period?) {
   var pacing = period.map(time => Pacer(time)), out = [u8(0); frame_line.max_bytes]
   io.with_stdout(print => {
     // A Reader reuses its buffer, where io.each_stdin_line would allocate for each read.
-    io.stdin().each_line(line => {
+    io.stdin().each_line(reports.max_line_bytes, line => {
       size = run.run_frame(line, edit out)
       if edit pacing is some(paced) { paced.wait() }
       print(out[..size])
-    })
+    }) catch io.Error(error) {
+      // Only the error for a line that's too long has a line number.
+      if error.line_number == 0 { fail error }
+      fail BadFrame { number: error.line_number, report: :line_too_long }
+    }
 
     print(run.summary())
   })

@@ -3,8 +3,15 @@ import ./bids { Units, max_terminals }
 import ./engine { Amounts }
 import ./network { Id, Network }
 
-// A column counts bytes, from 1.
-pub type BadReport = malformed(column: Int) | unknown_terminal(Id) | repeated_terminal(Id)
+// A line is held in memory whole, so the code that reads the input stops at this length, which
+// counts the line's ending. Without padding, 128 reports take under 3 KB.
+pub const max_line_bytes = 1024 * 1024
+
+pub type BadReport =
+  | malformed(column: Int)  // A column counts bytes, from 1.
+  | unknown_terminal(Id)
+  | repeated_terminal(Id)
+  | line_too_long
 
 BadReport is Shown {
   fn text(self) -> Text {
@@ -13,6 +20,7 @@ BadReport is Shown {
         "expected ID:UNITS at column {column}, with whole numbers from 0 to 4294967295"
       :unknown_terminal(id) => "terminal {id} isn't in the configuration"
       :repeated_terminal(id) => "terminal {id} reports twice"
+      :line_too_long => "the line is longer than {max_line_bytes} bytes"
     }
   }
 }

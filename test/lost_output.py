@@ -32,7 +32,7 @@ for count, source, options, last_line in itertools.product(
     [1, 6000],  # The longer file is replayed in blocks.
     ["file", "pipe"],
     [[], ["--pace", "--period", "1us"]],
-    ["", "nonsense\n", "9:1\n"],
+    ["", "nonsense\n", "9:1\n", " " * 2**20 + "\n"],
 ):
     frames = ("1:7".ljust(99) + "\n") * count + last_line
     output = "".join(f"frame={n + 1} grants=1:5 unused=5 starved= capped=1\n" for n in range(count))
