@@ -42,6 +42,11 @@ pub data Tallies {
   capped: [Int; max_terminals] = [0; max_terminals],
 }
 
+// Whether each count can go up by one.
+pub spec fn Tallies.have_room(self) -> Bool {
+  every slot in 0..max_terminals { max(@starved[slot], @capped[slot]) < Int.max_value() }
+}
+
 // Returns each terminal's outcome, and adds them to the tallies.
 pub inline fn of_frame(
   network: Network,
@@ -54,6 +59,7 @@ pub inline fn of_frame(
   claim flags(result, :starved) == starved and flags(result, :capped) == capped
   claim adds_frame(old tallies.starved, starved, tallies.starved)
   claim adds_frame(old tallies.capped, capped, tallies.capped)
+  claim if old tallies.have_room() { too_many_frames never called }
 
   var outcomes = [Outcome.satisfied; max_terminals]
   for slot, terminal in network.terminals() {

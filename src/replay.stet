@@ -46,6 +46,11 @@ pub fn Replay.run_frame(edit self, report_line: [u8], edit out: [u8]) -> Size fa
   claim terminates
   claim @network == old @network and @frames_done == old @frames_done + 1
 
+  // That one panic only comes when a count can go no higher.
+  claim if old @frames_done < Int.max_value() and old @tallies.have_room() {
+    outcome.too_many_frames never called
+  }
+
   // A bad frame is refused for the general parser's reason, and counts against no terminal.
   claim if reports.parse(old @network, report_line) fails report {
     fails BadFrame(bad)

@@ -75,6 +75,7 @@ pub fn Layout.write(
   }
 
   claim never panics except [outcome.too_many_frames]
+  claim if old tallies.have_room() { outcome.too_many_frames never called }
   claim terminates
   claim result <= frame_line.max_bytes and out.size == (old out).size
   claim out[..result] == frame_line.text(frame_number, @network, grants, starved, capped)
