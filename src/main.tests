@@ -81,6 +81,16 @@ test "paced output is the same, and comes one frame in each period" with scenari
   })
 }
 
+test "the real frame rate is 8,000 a second" with scenarios {
+  with_config(three_terminals, () => {
+    process = start_command("--pace pon.conf", piped_input: "\n".repeat(1000))
+    _ = tasks.sleep(10ms)  // The simulated program takes a few milliseconds to start.
+    earlier = process.stdout().count("frame=")
+    _ = tasks.sleep(100ms)
+    expect process.stdout().count("frame=") - earlier == 800
+  })
+}
+
 test "a frame's grants don't wait for the next frame's reports" with scenarios {
   with_config(three_terminals, () => {
     process = start_command(each("pon.conf", "--pace pon.conf"))
