@@ -11,9 +11,15 @@
   and had asked for more. It can't be both in one frame.
 - **What's the real frame rate?** The network is invented, so a frame is taken to last 125 µs, as in
   GPON, and an option changes that.
-- **How long can a line of reports be?** The spec sets no limit, but rule 7 needs one, so it's 1 MiB.
-  The longest line without padding is under 3 KB. Allowing any length would take a parser that reads
-  a line in pieces.
+- **How long can a line of reports be?** The spec sets no limit, but rule 7 needs one, so it's
+  1 MiB. The longest line without padding is under 3 KB. Allowing any length would take a parser
+  that reads a line in pieces.
+- **Is a last line with no ending a frame?** It is here. So if a recording is cut off in the middle
+  of `2:250`, its last frame has a request for 2 or 25 units, and the run succeeds. Refusing such a
+  line would catch that, but would also refuse a whole file that just lacks its last line ending.
+- **Can a carriage return alone end a line?** Here it's a space, and only LF or CR LF ends a line.
+  So frames that only have a CR between them are read as one, which is refused only if a terminal
+  reports twice in it. A CR within a line could be refused instead.
 
 ## Rules that must always hold
 1. A configuration whose assured rates add up to more than the capacity is refused before the first
@@ -40,6 +46,8 @@
 - A frame is bad if its line is too long, or if a report is malformed, names an unknown terminal, or
   is a terminal's second. The run stops there. Earlier frames have been printed, and there's no
   summary.
+- A file is replayed up to the size that it had at the start, even if it's still growing.
+- A period is a whole number of microseconds.
 - A paced frame is due a whole number of periods after the first, and is never written early. If
   input or output stalls, the overdue frames follow at once, and none is dropped.
 - When a large file is replayed unpaced, output comes in pieces that may end partway through a line.

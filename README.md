@@ -96,9 +96,9 @@ The proofs stop at one line in and one line out.
 - That a line of over 1 MiB is refused before it can take much memory (test/long_lines.py).
 - That several cores number and write the frames as one would, and stop at the first bad frame. The
   tests race them in a simulation, and test/large_file.py runs them on the built program.
-- The summary, the exit codes, and which reason is given for a bad frame. The whole output is
-  compared with a separate model's, and test/limits.py checks it for 128 terminals and the largest
-  numbers.
+- The summary, and which reason is given for a bad frame. The whole output is compared with a
+  separate model's, and test/limits.py checks it for 128 terminals and the largest numbers.
+- The exit codes, including when output is lost partway (test/lost_output.py).
 - That reading and writing use the heap no more for a long replay than for a short one, from a pipe,
   paced or in blocks. test/heap.py counts the program's calls, and not those that Stet's runtime
   makes for itself. It's skipped if Valgrind isn't installed.
