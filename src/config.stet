@@ -2,13 +2,16 @@
 //
 //     capacity 1000
 //     terminal 1 assured 100 maximum 600 weight 2
+//     terminal 2 assured 100 maximum 600 weight 2 buffer 5000 deadline 40
 import ./bids { Units, Weight }
-import ./network { Network, Terminal }
+import ./network { Network, Terminal, Wait }
 
 table Problem     | message: Str {
-  unknown_line    | "expected `capacity N` or `terminal ID assured N maximum N weight N`"
+  unknown_line    | "expected `capacity N` or `terminal ID assured N maximum N weight N [buffer N] [deadline N]`"
   bad_number      | "an id, a capacity or a rate has to be a whole number from 0 to 4294967295"
   bad_weight      | "a weight has to be a whole number from 1 to 65535"
+  bad_buffer      | "a buffer has to be a whole number from 0 to 4294967295"
+  bad_deadline    | "a deadline has to be a whole number from 0 to 1000"
   above_maximum   | "the assured rate is above the maximum"
   second_capacity | "the capacity was already given"
 }
@@ -45,11 +48,12 @@ pub fn parse(text: Str) -> Network fails Invalid {
 
 fn parse_line(line: Str) -> Line fails Problem {
   (content, _) = line.cut('#')
-  match content.words().list() {
+  words = content.words().list()
+  match words {
     [] => :blank
     ["capacity", units] => :capacity(parse_number(units))
-    ["terminal", id, "assured", assured, "maximum", maximum, "weight", weight] =>
-      :terminal(parse_terminal(id, assured, maximum, weight))
+    ["terminal", id, "assured", assured, "maximum", maximum, "weight", weight, ..] =>
+      :terminal(with_queue_limits(parse_terminal(id, assured, maximum, weight), words[8..]))
     else => fail Problem.unknown_line
   }
 }
@@ -60,6 +64,20 @@ fn parse_terminal(id: Str, assured: Str, maximum: Str, weight: Str) -> Terminal 
   Terminal { id: parse_number(id), assured: low, maximum: high, weight: parse_weight(weight) }
 }
 
+fn with_queue_limits(terminal: Terminal, words: [Str]) -> Terminal fails Problem {
+  match words {
+    [] => terminal
+    ["buffer", buffer] => Terminal { ..terminal, buffer: parse_buffer(buffer) }
+    ["deadline", deadline] => Terminal { ..terminal, deadline: parse_deadline(deadline) }
+    ["buffer", buffer, "deadline", deadline] => Terminal {
+      ..terminal,
+      buffer: parse_buffer(buffer),
+      deadline: parse_deadline(deadline),
+    }
+    else => fail Problem.unknown_line
+  }
+}
+
 fn parse_number(word: Str) -> u32 fails Problem {
   number = word.parse_digits(10) else fail Problem.bad_number
   u32.of(number) else fail Problem.bad_number
@@ -68,4 +86,13 @@ fn parse_number(word: Str) -> u32 fails Problem {
 fn parse_weight(word: Str) -> Weight fails Problem {
   number = word.parse_digits(10) else fail Problem.bad_weight
   Weight.of(number) else fail Problem.bad_weight
+}
+
+fn parse_buffer(word: Str) -> Units fails Problem {
+  parse_number(word) catch _ { fail Problem.bad_buffer }
+}
+
+fn parse_deadline(word: Str) -> Wait fails Problem {
+  number = word.parse_digits(10) else fail Problem.bad_deadline
+  Wait.of(number) else fail Problem.bad_deadline
 }

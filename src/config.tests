@@ -33,6 +33,38 @@ test problem_in {
   "terminal 1 assured 1 maximum 2 weight 1.5"        => :bad_weight
 }
 
+const plain_terminal = "terminal 1 assured 1 maximum 2 weight 1"
+
+fn buffer_and_deadline(ending: Str) -> (Int, Int) {
+  terminal = parse("capacity 10\n{plain_terminal} {ending}").terminals()[0]
+  (terminal.buffer, terminal.deadline)
+}
+
+test buffer_and_deadline {
+  ""                                => (4_294_967_295, 1000)
+  "buffer 0"                        => (0, 1000)
+  "deadline 0"                      => (4_294_967_295, 0)
+  "buffer 12 deadline 2"            => (12, 2)
+  "buffer 12 # deadline 2"          => (12, 1000)
+  "buffer 4294967295 deadline 1000" => (4_294_967_295, 1000)
+}
+
+fn problem_in_ending(ending: Str) -> Problem? { problem_in("{plain_terminal} {ending}") }
+
+test problem_in_ending {
+  "buffer 4294967296"         => :bad_buffer
+  "buffer -1"                 => :bad_buffer
+  "buffer lots deadline 1"    => :bad_buffer
+  "deadline 1001"             => :bad_deadline
+  "deadline -1"               => :bad_deadline
+  "buffer 1 deadline 1.5"     => :bad_deadline
+  "buffer"                    => :unknown_line
+  "buffer 1 deadline"         => :unknown_line
+  "buffer 1 buffer 1"         => :unknown_line
+  "deadline 1 buffer 1"       => :unknown_line
+  "buffer 1 deadline 1 extra" => :unknown_line
+}
+
 expect parse("") fails :no_capacity
 
 expect parse("capacity 1\nterminal 1 assured 2 maximum 2 weight 1") fails :refused(

@@ -58,6 +58,30 @@ test "a configuration that's missing or malformed is refused" with scenarios {
   })
 }
 
+test "a buffer and a deadline have no effect without --queues" with scenarios {
+  expected = """
+    frame=1 grants=1:50 unused=50 starved= capped=1
+    frame=2 grants=1:0 unused=100 starved= capped=
+    summary frames=2
+    summary terminal=1 starved=0 capped=1
+
+    """
+
+  with_config("capacity 100\nterminal 1 assured 30 maximum 50 weight 1 buffer 5 deadline 3", () => {
+    expect run_command("pon.conf", input: "1:130\n\n") == CommandResult { stdout: expected }
+  })
+}
+
+test "the message for a bad buffer or deadline names it" with scenarios {
+  (field, most) = each(("buffer", 4_294_967_295), ("deadline", 1000))
+  with_config("capacity 100\nterminal 1 assured 30 maximum 50 weight 1 {field} {most + 1}", () => {
+    expect run_command("pon.conf", input: "1:5\n") == CommandResult {
+      exit_code: 2,
+      stderr: "grants: pon.conf: line 2: a {field} has to be a whole number from 0 to {most}\n",
+    }
+  })
+}
+
 test "a bad frame stops the run, after the frames before it" with scenarios {
   with_config(three_terminals, () => {
     expect run_command("pon.conf", input: "1:5\n1:5 3:5\n1:5\n") == CommandResult {

@@ -8,9 +8,20 @@ pub type Slot = Int where 0 <= it < max_terminals
 
 type Count = Int where 0 <= it <= max_terminals
 
-// The rates are in grant units per frame.
-pub data Terminal { id: Id, assured: Units, maximum: Units, weight: Weight }
-  where assured <= maximum
+pub const max_deadline = 1000
+
+// How long a unit has been in its queue, in frames.
+pub type Wait = Int where 0 <= it <= max_deadline
+
+// The rates are in grant units per frame. The buffer and the deadline only matter with --queues.
+pub data Terminal {
+  id: Id,
+  assured: Units,
+  maximum: Units,
+  weight: Weight,
+  buffer: Units = Units.max_value(),
+  deadline: Wait = max_deadline,
+} where assured <= maximum
 
 pub type Network {
   pub readonly capacity: Units,
