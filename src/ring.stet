@@ -1,0 +1,39 @@
+// A first-in, first-out list of amounts in a fixed array. A Deque would do, but it may allocate.
+import ./bids { Units }
+import ./network { max_deadline }
+
+// There's room for a frame's arrivals, and for those of each earlier frame that can still wait.
+pub const capacity = max_deadline + 1
+
+type Position = Int where 0 <= it < capacity
+type Count = Int where 0 <= it <= capacity
+
+pub type Ring { slots: [Units; capacity], start: Position, pub readonly count: Count }
+
+pub fn Ring.new() -> Ring { Ring { slots: [0; capacity], start: 0, count: 0 } }
+
+pub fn Ring.push(edit self, units: Units) {
+  require @count < capacity
+
+  @slots[(@start + @count) % capacity] = units
+  @count += 1
+}
+
+pub fn Ring.first(self) -> Units {
+  require @count > 0
+
+  @slots[@start]
+}
+
+pub fn Ring.set_first(edit self, units: Units) {
+  require @count > 0
+
+  @slots[@start] = units
+}
+
+pub fn Ring.remove_first(edit self) {
+  require @count > 0
+
+  @start = (@start + 1) % capacity
+  @count -= 1
+}
