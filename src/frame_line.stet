@@ -103,7 +103,7 @@ pub fn write(
   at
 }
 
-inline fn put_grants(edit out: [u8], edit at: Size, network: Network, grants: [Units]) {
+pub inline fn put_grants(edit out: [u8], edit at: Size, network: Network, grants: [Units]) {
   require grants.size == network.count
   proved require at + 22 * max_terminals <= out.size
   claim at <= old at + 22 * max_terminals and out.size == (old out).size

@@ -1,6 +1,7 @@
 // Compares the whole output with a model that shares no code with the program.
 import sim
 import ./config
+import ./model { ModelTerminal, any_terminals, listed, model_grants }
 import ./network { Terminal }
 import ./samples
 
@@ -8,33 +9,6 @@ fn Replay.output_for(edit self, line: [u8]) -> Text {
   var out = [u8('?'); frame_line.max_bytes]
   size = @run_frame(line, edit out)
   out[..size].utf8_lossy()
-}
-
-data ModelTerminal { id: Int, assured: Int, maximum: Int, weight: Int }
-
-fn model_grants(capacity: Int, terminals: [ModelTerminal], requests: [Int]) -> List<Int> {
-  all = List.filled_by(terminals.size, i => i)
-  assured = all.map(i => min(requests[i], terminals[i].assured))
-  var grants = copy assured
-  while grants.sum() < capacity {
-    hungry = all.filter(i => grants[i] < requests[i] and grants[i] < terminals[i].maximum)
-    winner = hungry.min_by(i => {
-      (-F64(terminals[i].weight) / F64(grants[i] - assured[i] + 1), terminals[i].id)
-    }) else break
-
-    grants[winner] += 1
-  }
-
-  grants
-}
-
-fn any_terminals(count: Int, first_id: Int) -> List<ModelTerminal> {
-  List.filled_by(count, i => {
-    assured = Sim.below(6)
-    weight = sim.one_of([1, 1, 2, 3, 6, 65_535])
-    id = first_id + 3 * i + Sim.below(3)
-    ModelTerminal { id, assured, maximum: assured + Sim.below(12), weight }
-  })
 }
 
 test "a replay agrees with the model" (size: u8, spare: u8, is_general: Bool) {
@@ -85,8 +59,6 @@ fn expect_the_models_output(terminals: [ModelTerminal], spare: Int, is_general: 
 
   expect run.summary() == summary
 }
-
-fn listed(ids: [Int]) -> Text { ids.map(id => "{id}").join(",") }
 
 fn expect_same_output(network: Network, lines: [Text]) {
   var fast = Replay(network), general = Replay { ..Replay(network), vectors: none }
