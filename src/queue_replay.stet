@@ -4,7 +4,7 @@ import ./engine { Amounts }
 import ./frame_line { FrameNumber }
 import ./network { Network }
 import ./outcome { Tallies }
-import ./queue { Queue }
+import ./queue { Queue, Totals }
 import ./queue_line { Fields }
 import ./replay { BadFrame }
 import ./reports
@@ -55,4 +55,40 @@ fn run_queues(edit queues: [Queue], arrivals: Amounts, grants: Amounts) -> Field
   }
 
   fields
+}
+
+pub fn QueueReplay.summary(self) -> Text {
+  var text = "summary frames={@frames_done} {unit_counts(@queues)}\n"
+  for slot, terminal in @network.terminals() {
+    (starved, capped) = (@tallies.starved[slot], @tallies.capped[slot])
+    totals = @queues[slot].totals
+    text.add("summary terminal={terminal.id} starved={starved} capped={capped} ")
+    text.add("{unit_counts(@queues[slot..slot + 1])} peak={totals.peak} {waits(totals)}\n")
+  }
+
+  text
+}
+
+// Says what became of all the units that arrived at these queues.
+fn unit_counts(queues: [Queue]) -> Text {
+  arrived = queues.sum(queue => queue.totals.arrived)
+  granted = queues.sum(queue => queue.totals.granted)
+  dropped = queues.sum(queue => queue.totals.dropped)
+  expired = queues.sum(queue => queue.totals.expired)
+  queued = queues.sum(queue => Int(queue.size))
+  "arrived={arrived} granted={granted} dropped={dropped} expired={expired} queued={queued}"
+}
+
+fn waits(totals: Totals) -> Text {
+  if totals.granted == 0 { return "mean_wait=none max_wait=none" }
+
+  mean = mean_in_hundredths(totals.total_wait, totals.granted)
+  "mean_wait={mean / 100}.{(mean % 100).zero_pad(2)} max_wait={totals.max_wait}"
+}
+
+// A half rounds up.
+fn mean_in_hundredths(total: i128, count: i128) -> Int {
+  require count > 0
+
+  Int((200 * total + count) / (2 * count))
 }

@@ -10,7 +10,18 @@ fn QueueReplay.output_for(edit self, line: [u8]) -> Text {
 }
 
 // Each unit is the number of the frame in which it arrived.
-data ModelQueue { buffer: Int, deadline: Int, units: List<Int> = [] }
+data ModelQueue {
+  buffer: Int,
+  deadline: Int,
+  units: List<Int> = [],
+  waits: List<Int> = [],
+  requests: List<Int> = [],
+  arrived: Int = 0,
+  dropped: Int = 0,
+  expired: Int = 0,
+  starved: Int = 0,
+  capped: Int = 0,
+}
 
 data Model { capacity: Int, terminals: List<ModelTerminal>, queues: List<ModelQueue> }
 
@@ -43,6 +54,8 @@ fn Model.line_for(edit self, frame: Int, arrivals: [Int]) -> Text {
       if q.units.size < q.buffer { q.units.push(frame) } else { lost += 1 }
     }
 
+    q.arrived += arrivals[i]
+    q.dropped += lost
     if lost > 0 { dropped.push("{t.id}:{lost}") }
   }
 
@@ -52,7 +65,7 @@ fn Model.line_for(edit self, frame: Int, arrivals: [Int]) -> Text {
   var starved = List<Int>(), capped = List<Int>()
   for i, t in @terminals {
     edit q = @queues[i]
-    for _ in 0..grants[i] { q.units.remove(0) }
+    for _ in 0..grants[i] { q.waits.push(frame - q.units.remove(0)) }
     deadline = q.deadline
     lost = q.units.count(arrived_in => frame - arrived_in >= deadline)
     q.units.retain(arrived_in => frame - arrived_in < deadline)
@@ -62,11 +75,35 @@ fn Model.line_for(edit self, frame: Int, arrivals: [Int]) -> Text {
     if lost > 0 { expired.push("{t.id}:{lost}") }
     if grants[i] < min(requests[i], t.maximum) { starved.push(t.id) }
     if requests[i] > t.maximum and grants[i] == t.maximum { capped.push(t.id) }
+
+    q.requests.push(requests[i])
+    q.expired += lost
+    q.starved += Int(starved.has(t.id))
+    q.capped += Int(capped.has(t.id))
   }
 
   "frame={frame} grants={granted.join(",")} unused={@capacity - grants.sum()} "
     + "starved={listed(starved)} capped={listed(capped)} "
     + "queued={queued.join(",")} dropped={dropped.join(",")} expired={expired.join(",")}\n"
+}
+
+fn Model.summary(self, frames: Int) -> Text {
+  var text = "summary frames={frames} arrived={@queues.sum(q => q.arrived)} "
+    + "granted={@queues.sum(q => q.waits.size)} dropped={@queues.sum(q => q.dropped)} "
+    + "expired={@queues.sum(q => q.expired)} queued={@queues.sum(q => q.units.size)}\n"
+  for i, q in @queues {
+    text.add("summary terminal={@terminals[i].id} starved={q.starved} capped={q.capped} ")
+    text.add("arrived={q.arrived} granted={q.waits.size} dropped={q.dropped} expired={q.expired} ")
+    text.add("queued={q.units.size} peak={q.requests.max() else 0} ")
+    if q.waits.max() is some(longest) {
+      mean = (F64(100 * q.waits.sum()) / F64(q.waits.size)).round() / 100.0
+      text.add("mean_wait={mean.to_fixed(2)} max_wait={longest}\n")
+    } else {
+      text.add("mean_wait=none max_wait=none\n")
+    }
+  }
+
+  text
 }
 
 fn expect_the_models_output(take model: Model, frames: Int) {
@@ -83,6 +120,8 @@ fn expect_the_models_output(take model: Model, frames: Int) {
 
     expect run.output_for(words.join(" ")) == model.line_for(frame, arrivals)
   }
+
+  expect run.summary() == model.summary(frames)
 }
 
 test "a replay with queues agrees with the model" (size: u8, spare: u8, frames: u8) {
@@ -92,4 +131,25 @@ test "a replay with queues agrees with the model" (size: u8, spare: u8, frames: 
 test "a full network's queues agree with the model" (spare: u8) {
   first_id = sim.one_of([0, (1 << 32) - 3 * max_terminals])
   expect_the_models_output(Model.any(max_terminals, first_id, spare), 4)
+}
+
+fn mean_wait(total_wait: i128, granted: i128) -> Text {
+  waits(Totals { total_wait, granted }).trim_prefix("mean_wait=").cut(' ').0
+}
+
+test mean_wait {
+  0, 0       => "none"
+  0, 5       => "0.00"
+  1, 200     => "0.01"
+  1, 201     => "0.00"
+  1, 8       => "0.13"
+  201, 200   => "1.01"
+  1999, 2000 => "1.00"
+  3000, 3    => "1000.00"
+}
+
+test "a mean is rounded exactly, however large its totals are" {
+  scale = i128(1 << 60) * (1 << 25)
+  expect mean_wait(199_999 * scale, 200 * scale) == "1000.00"
+  expect mean_wait(199_999 * scale - 1, 200 * scale) == "999.99"
 }
