@@ -44,6 +44,40 @@ It exits with 1 for a bad frame, and with 2 for a bad option, a configuration th
 that can't be read or output that can't be written. Lost output gives 2 even if there's a bad frame
 too.
 
+## Queues
+
+With `--queues`, a report gives the units that newly arrived at a terminal, and those that aren't
+granted wait in its queue. A terminal's line may end with `buffer N`, `deadline N` or both, in that
+order. The buffer is in units, up to 4294967295, and the deadline is in frames, up to 1000. Each
+can be 0, and defaults to its largest value.
+
+    capacity 100
+    terminal 1 assured 3 maximum 3 weight 1 buffer 12 deadline 2
+    terminal 2 assured 0 maximum 5 weight 1 deadline 0
+
+In every frame, even an idle one:
+
+1. Arrivals join the back of the queue, as many as fit in the buffer. The rest are *dropped*.
+2. Each terminal requests its whole queue, and gets its grant by the usual rules.
+3. The grant takes the oldest units. A unit's *wait* is the number of frames since it arrived.
+4. Units still queued whose wait has reached the deadline *expire*.
+
+That configuration is examples/queues.conf. A frame's line ends with what's left in each queue, and
+what was lost in that frame.
+
+    printf '1:11 2:9\n1:2\n1:6 2:5\n' | tmp/grants --queues examples/queues.conf
+
+    frame=1 grants=1:3,2:5 unused=92 starved= capped=1,2 queued=1:8,2:0 dropped= expired=2:4
+    frame=2 grants=1:3,2:0 unused=97 starved= capped=1 queued=1:7,2:0 dropped= expired=
+    frame=3 grants=1:3,2:5 unused=92 starved= capped=1 queued=1:7,2:0 dropped=1:1 expired=1:2
+    summary frames=3 arrived=33 granted=19 dropped=1 expired=6 queued=7
+    summary terminal=1 starved=0 capped=3 arrived=19 granted=9 dropped=1 expired=2 queued=7 peak=12 mean_wait=1.00 max_wait=2
+    summary terminal=2 starved=0 capped=1 arrived=14 granted=10 dropped=0 expired=4 queued=0 peak=9 mean_wait=0.00 max_wait=0
+
+In the summary, `arrived` includes dropped units, `queued` is what's left when the input ends, and
+`peak` is the largest request. `mean_wait` and `max_wait` cover granted units only, and are `none`
+if there weren't any. The mean is per unit, to two decimals, and a half rounds up.
+
 ## Speed
 
 On four cores of a Xeon server, one minute of busy-hour traffic from 128 terminals (480,000 frames,

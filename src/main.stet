@@ -1,4 +1,4 @@
-// grants [--pace [--period TIME]] CONFIG < FRAMES
+// grants [--queues] [--pace [--period TIME]] CONFIG < FRAMES
 //
 // Exits with 1 for a bad frame, and with 2 for a bad command line, a configuration that's refused,
 // input that can't be read or output that can't be written.
@@ -8,9 +8,10 @@ import io
 import system
 import ./config
 import ./file_replay
-import ./frame_line
 import ./network { Network }
 import ./pacer { Pacer, Period }
+import ./queue_line
+import ./queue_replay { QueueReplay }
 import ./replay { BadFrame, Replay }
 import ./reports
 
@@ -26,26 +27,46 @@ const max_cores = 8
 // such as `1:300 7:45`, where terminal 1 requests 300 units and terminal 7 requests 45.
 data Options {
   config: cli.File,  // the frame's capacity, and each terminal's rates and weight
+  queues: Bool,      // read the units as arrivals, and queue those that aren't granted
   pace: Bool,        // write the frames at the real frame rate
   period: Period?,   // how long a paced frame lasts, if it isn't 125us
 } where pace or period is none, "--period needs --pace"
 
 Options is cli.Cli { config as "CONFIG", period as "--period TIME" }
 
-fn replay_input(network: Network, period: Period?) {
-  var run = Replay(network)
+type Run = plain(Replay) | queued(QueueReplay)
+
+fn Run.run_frame(edit self, line: [u8], edit out: [u8; queue_line.max_bytes]) -> Size {
+  match edit self {
+    :plain(run) => run.run_frame(line, edit out)
+    :queued(run) => run.run_frame(line, edit out)
+  }
+}
+
+fn Run.summary(self) -> Text {
+  match self {
+    :plain(run) => run.summary()
+    :queued(run) => run.summary()
+  }
+}
+
+fn replay_input(network: Network, has_queues: Bool, period: Period?) {
+  // With queues each frame depends on the one before, so cores can't share a file.
+  if has_queues { return replay_lines(:queued(QueueReplay(network)), period) }
+
+  run = Replay(network)
   size = io.stdin().size() else 0  // A pipe or a terminal has none.
   if period is none and size > min_parallel_bytes and io.open_stdin() is some(file) {
     plan = file_replay.Plan { cores: min(cores.count(), max_cores) }
     file_replay.run(file, size, run, plan.fitted_to(file_replay.sample_of(file, size), run))
   } else {
-    replay_lines(edit run, period)
+    replay_lines(:plain(run), period)
   }
 }
 
 // Prints each frame's grants before it waits for the next frame's reports.
-fn replay_lines(edit run: Replay, period: Period?) {
-  var pacing = period.map(time => Pacer(time)), out = [u8(0); frame_line.max_bytes]
+fn replay_lines(take run: Run, period: Period?) {
+  var pacing = period.map(time => Pacer(time)), out = [u8(0); queue_line.max_bytes]
   io.with_stdout(print => {
     // A Reader reuses its buffer, where io.each_stdin_line would allocate for each read.
     io.stdin().each_line(reports.max_line_bytes, line => {
@@ -78,7 +99,7 @@ fn main() -> u8 {
   configured = config.parse(text) catch e { return report_error(2, "{path}: {e}") }
 
   period: Period? = if options.pace { options.period else default_period } else { none }
-  replay_input(configured, period) catch e {
+  replay_input(configured, options.queues, period) catch e {
     // Exiting with 1 says that the earlier frames were written, but some may still be buffered.
     flush_output() catch lost { return report_error(2, lost.unquoted()) }
     return match e {
