@@ -6,12 +6,13 @@ import ./ring { Ring }
 // The units that a queue lost in one frame.
 pub data Losses { dropped: Units, expired: Units }
 
-// The sums have 128 bits, since total_wait can outgrow 64 in a few minutes of traffic.
+// The sums have 128 bits, since one terminal can outgrow an Int in three days of traffic.
 pub data Totals {
   arrived: i128 = 0,
   granted: i128 = 0,
   dropped: i128 = 0,
   expired: i128 = 0,
+  queued: Units = 0,
   peak: Units = 0,
 
   // These cover the granted units.
@@ -21,37 +22,33 @@ pub data Totals {
 
 // A batch is what's left of one frame's arrivals. Every frame adds one, even if it's empty, so a
 // batch has waited as many frames as there are batches behind it.
-pub type Queue {
-  buffer: Units,
-  deadline: Wait,
-  batches: Ring,
-  pub readonly size: Units,
-  pub readonly totals: Totals,
-}
+pub type Queue { buffer: Units, deadline: Wait, batches: Ring, pub readonly totals: Totals }
 
 pub fn Queue.new(terminal: Terminal) -> Queue {
   Terminal { buffer, deadline, .. } = terminal
-  Queue { buffer, deadline, batches: Ring(), size: 0, totals: Totals {} }
+  Queue { buffer, deadline, batches: Ring(), totals: Totals {} }
 }
 
 // The size of the whole queue, once as many of the arrivals as fit have joined it.
-pub fn Queue.request(self, arrivals: Units) -> Units { @size + min(arrivals, @buffer - @size) }
+pub fn Queue.request(self, arrivals: Units) -> Units {
+  @totals.queued + min(arrivals, @buffer - @totals.queued)
+}
 
 // `grant` is what the terminal got for its `request` with these arrivals.
 pub fn Queue.run_frame(edit self, arrivals: Units, grant: Units) -> Losses {
   request = @request(arrivals)
-  admitted = request - @size
+  admitted = request - @totals.queued
   dropped = arrivals - admitted
   @batches.push(admitted)
   (total_wait, max_wait) = take_oldest(edit @batches, grant)
   expired = expire(edit @batches, @deadline)
 
-  @size = request - grant - expired
   @totals = Totals {
     arrived: @totals.arrived + arrivals,
     granted: @totals.granted + grant,
     dropped: @totals.dropped + dropped,
     expired: @totals.expired + expired,
+    queued: request - grant - expired,
     peak: max(@totals.peak, request),
     total_wait: @totals.total_wait + total_wait,
     max_wait: max(@totals.max_wait, max_wait),

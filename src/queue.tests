@@ -9,16 +9,21 @@ test "arrivals are dropped before the grant makes room for them" {
   expect queue.run_frame(arrivals: 6, grant: 1) == nothing_lost
   expect queue.request(arrivals: 7) == 8
   expect queue.run_frame(arrivals: 7, grant: 8) == Losses { dropped: 4, expired: 0 }
-  expect queue.size == 0 and queue.totals.peak == 8
+  expect queue.totals.queued == 0 and queue.totals.peak == 8
 }
 
 test "a grant takes the oldest units, and idle frames count toward their wait" {
   var queue = queue_with(buffer: 100, deadline: 5)
   for arrivals in [Units(3), 0, 4] { _ = queue.run_frame(arrivals, grant: 0) }
   _ = queue.run_frame(arrivals: 9, grant: 5)
-  expect queue.size == 11
-  expect queue.totals
-    == Totals { arrived: 16, granted: 5, peak: 16, total_wait: 3 * 3 + 2 * 1, max_wait: 3 }
+  expect queue.totals == Totals {
+    arrived: 16,
+    granted: 5,
+    queued: 11,
+    peak: 16,
+    total_wait: 3 * 3 + 2 * 1,
+    max_wait: 3,
+  }
 }
 
 test "a unit can be granted at its deadline, and otherwise expires then" {
@@ -30,7 +35,7 @@ test "a unit can be granted at its deadline, and otherwise expires then" {
 
   last = queue.run_frame(if deadline == 0 { 7 } else { 0 }, grant: 2)
   expect last == Losses { dropped: 0, expired: 5 }
-  expect queue.size == 0 and queue.totals.max_wait == deadline
+  expect queue.totals.queued == 0 and queue.totals.max_wait == deadline
 }
 
 test "a queue that's as long as it can be keeps its order, frame after frame" {
@@ -39,7 +44,7 @@ test "a queue that's as long as it can be keeps its order, frame after frame" {
     expect queue.run_frame(Units(frame), grant: 0).expired == max(frame - 1000, 0)
   }
 
-  queued = queue.size
+  queued = queue.totals.queued
   expect queue.run_frame(arrivals: 0, grant: queued) == nothing_lost
   expect queue.totals.total_wait == List.filled_by(1001, wait => (3501 - wait) * wait).sum()
 }

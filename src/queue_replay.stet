@@ -49,7 +49,7 @@ fn run_queues(edit queues: [Queue], arrivals: Amounts, grants: Amounts) -> Field
   var fields = Fields {}
   for slot in 0..queues.size {
     losses = queues[slot].run_frame(arrivals[slot], grants[slot])
-    fields.queued[slot] = queues[slot].size
+    fields.queued[slot] = queues[slot].totals.queued
     fields.dropped[slot] = losses.dropped
     fields.expired[slot] = losses.expired
   }
@@ -58,24 +58,24 @@ fn run_queues(edit queues: [Queue], arrivals: Amounts, grants: Amounts) -> Field
 }
 
 pub fn QueueReplay.summary(self) -> Text {
-  var text = "summary frames={@frames_done} {unit_counts(@queues)}\n"
+  all = @queues.map(queue => queue.totals)
+  var text = "summary frames={@frames_done} {unit_counts(all)}\n"
   for slot, terminal in @network.terminals() {
-    (starved, capped) = (@tallies.starved[slot], @tallies.capped[slot])
-    totals = @queues[slot].totals
+    (starved, capped, totals) = (@tallies.starved[slot], @tallies.capped[slot], all[slot])
     text.add("summary terminal={terminal.id} starved={starved} capped={capped} ")
-    text.add("{unit_counts(@queues[slot..slot + 1])} peak={totals.peak} {waits(totals)}\n")
+    text.add("{unit_counts([totals])} peak={totals.peak} {waits(totals)}\n")
   }
 
   text
 }
 
-// Says what became of all the units that arrived at these queues.
-fn unit_counts(queues: [Queue]) -> Text {
-  arrived = queues.sum(queue => queue.totals.arrived)
-  granted = queues.sum(queue => queue.totals.granted)
-  dropped = queues.sum(queue => queue.totals.dropped)
-  expired = queues.sum(queue => queue.totals.expired)
-  queued = queues.sum(queue => Int(queue.size))
+// Says what became of all the units that arrived at some queues.
+fn unit_counts(all: [Totals]) -> Text {
+  arrived = all.sum(totals => totals.arrived)
+  granted = all.sum(totals => totals.granted)
+  dropped = all.sum(totals => totals.dropped)
+  expired = all.sum(totals => totals.expired)
+  queued = all.sum(totals => Int(totals.queued))
   "arrived={arrived} granted={granted} dropped={dropped} expired={expired} queued={queued}"
 }
 

@@ -133,6 +133,14 @@ test "a full network's queues agree with the model" (spare: u8) {
   expect_the_models_output(Model.any(max_terminals, first_id, spare), 4)
 }
 
+test "the summary adds up a full network exactly, beyond 64 bits" {
+  (n, queued) = (i128(1 << 62), Units.max_value())
+  totals = Totals { arrived: 6 * n + queued, granted: n, dropped: 2 * n, expired: 3 * n, queued }
+  expect unit_counts([totals; max_terminals])
+    == "arrived=3541774862701989724032 granted=590295810358705651712 "
+      + "dropped=1180591620717411303424 expired=1770887431076116955136 queued=549755813760"
+}
+
 fn mean_wait(total_wait: i128, granted: i128) -> Text {
   waits(Totals { total_wait, granted }).trim_prefix("mean_wait=").cut(' ').0
 }
