@@ -1,6 +1,7 @@
 #!/bin/sh
 # Checks that the built program, $PROGRAM, keeps up with 8,000 congested frames a second from 128
-# terminals, and that --pace holds it to that rate. It does so for both versions of the code.
+# terminals, and that --pace holds it to that rate. It does so for both versions of the code, and
+# with --queues.
 set -eu
 
 # Makes a network and its frames. The arguments are the first id, the first weight, and a factor for
@@ -31,12 +32,15 @@ time_replay() {
   echo $((($(date +%s%N) - start) / 1000000))
 }
 
+# The arguments are a name for the case, and any options.
 check_rate() {
-  unpaced_ms=$(time_replay unpaced)
-  paced_ms=$(time_replay paced --pace)
-  echo "$1: 2 s of frames took $unpaced_ms ms, and $paced_ms ms when paced"
+  name=$1
+  shift
+  unpaced_ms=$(time_replay unpaced "$@")
+  paced_ms=$(time_replay paced --pace "$@")
+  echo "$name: 2 s of frames took $unpaced_ms ms, and $paced_ms ms when paced"
 
-  grep -qx 'summary frames=16000' unpaced
+  grep -qx "summary frames=16000${1:+ arrived=.*}" unpaced
   [ "$(grep -c ' unused=0 ' unpaced)" -eq 16000 ]
   cmp unpaced paced
   [ "$unpaced_ms" -lt 2000 ]
@@ -46,6 +50,10 @@ check_rate() {
 
 make_load 1 1 1
 check_rate "the vector code"
+
+# The queues grow until their units wait for the longest deadline.
+check_rate "long queues" --queues
+grep -q 'max_wait=1000$' unpaced
 
 # Long numbers and heavy, close weights are the general code's slowest case.
 make_load 4294967168 65528 200000

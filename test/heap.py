@@ -104,3 +104,4 @@ check("a full pipe", from_full_pipe, 20, 200)
 check("paced", lambda count: from_file(count, options=["--pace", "--period", "30ms"]), 10, 60)
 check("blocks on one core", from_file, 64, 512)
 check("blocks on two cores", lambda count: from_file(count, cores=2), 64, 512)
+check("queues from a file", lambda count: from_file(count, options=["--queues"]), 200, 1200)
