@@ -16,8 +16,19 @@ pub type QueueReplay {
   frames_done: FrameNumber,
   tallies: Tallies,
 }
+  claim @queues.size == @network.count
+  claim every slot, queue in @queues {
+    terminal = @network.terminals()[slot]
+    queue.buffer == terminal.buffer and queue.deadline == terminal.deadline
+  }
+
+  // This is why no total can overflow.
+  claim every queue in @queues { queue.totals.arrived <= @frames_done * Units.max_value() }
 
 pub fn QueueReplay.new(network: Network) -> QueueReplay {
+  claim result.network == network and result.frames_done == 0 and result.tallies == Tallies {}
+  claim every queue in result.queues { queue.waits().is_empty() and queue.totals == Totals {} }
+
   queues = network.terminals().map(terminal => Queue(terminal))
   QueueReplay { network, queues, frames_done: 0, tallies: Tallies {} }
 }
@@ -25,6 +36,40 @@ pub fn QueueReplay.new(network: Network) -> QueueReplay {
 // Schedules the next frame. Writes its line at the start of `out`, and returns the line's size.
 pub fn QueueReplay.run_frame(edit self, report_line: [u8], edit out: [u8]) -> Size fails BadFrame {
   require out.size >= queue_line.max_bytes
+  proved require out.size >= queue_line.max_bytes
+  claim never allocates
+  claim never frees
+  claim never panics except [outcome.too_many_frames]
+  claim terminates
+  claim @network == old @network and @frames_done == old @frames_done + 1
+
+  // That one panic only comes when a count can go no higher.
+  claim if old @frames_done < Int.max_value() and old @tallies.have_room() {
+    outcome.too_many_frames never called
+  }
+
+  // A bad frame is refused as it is without queues, and changes no queue and no tally.
+  claim if reports.parse(old @network, report_line) fails report {
+    fails BadFrame(bad)
+      and bad == BadFrame { number: @frames_done, report }
+      and @tallies == old @tallies
+      and @queues == old @queues
+  }
+
+  // In any other, each terminal requests its whole queue, and its grant keeps the usual rules.
+  claim if reports.parse(old @network, report_line) returns arrivals {
+    requests = requests_of(old @queues, arrivals)
+    grants = engine.grant(@network, requests)
+    succeeds
+      and (every slot, queue in old @queues {
+        requests[slot] == queue.waits_with(arrivals[slot]).size
+          and @queues[slot].follows(queue, arrivals[slot], grants[slot])
+      })
+      and engine.keeps_the_rules(@network, requests, grants[..@network.count])
+      and engine.shares_one_at_a_time(@network, requests, grants)
+      and result <= queue_line.max_bytes
+      and @records(requests, out[..result], old self)
+  }
 
   @frames_done = @frames_done.checked_add(1) else outcome.too_many_frames()
   arrivals = reports.parse(@network, report_line) catch report {
@@ -39,15 +84,75 @@ pub fn QueueReplay.run_frame(edit self, report_line: [u8], edit out: [u8]) -> Si
   queue_line.extend(edit out, size, @network, fields)
 }
 
+// Whether the line is the latest frame's, and that frame has been added to the `earlier` tallies.
+spec fn QueueReplay.records(self, requests: Amounts, line: [u8], earlier: QueueReplay) -> Bool {
+  require earlier.network == @network
+
+  grants = engine.grant(@network, requests)
+  starved = outcome.slots(:starved, @network, requests, grants)
+  capped = outcome.slots(:capped, @network, requests, grants)
+  line == queue_line.text(
+    frame_line.text(@frames_done, @network, grants[..@network.count], starved, capped),
+    @network,
+    @queues.map(queue => queue.totals.queued),
+    dropped_between(earlier.queues, @queues),
+    expired_between(earlier.queues, @queues),
+  )
+    and outcome.adds_frame(earlier.tallies.starved, starved, @tallies.starved)
+    and outcome.adds_frame(earlier.tallies.capped, capped, @tallies.capped)
+}
+
+spec fn dropped_between(before: [Queue], after: [Queue]) -> [Int] {
+  require before.size == after.size
+
+  range_list(0, after.size).map(slot => after[slot].totals.dropped - before[slot].totals.dropped)
+}
+
+spec fn expired_between(before: [Queue], after: [Queue]) -> [Int] {
+  require before.size == after.size
+
+  range_list(0, after.size).map(slot => after[slot].totals.expired - before[slot].totals.expired)
+}
+
 fn requests_of(queues: [Queue], arrivals: Amounts) -> Amounts {
+  require queues.size <= max_terminals
+  claim never panics
+  claim terminates
+  claim every slot, queue in queues { result[slot] == queue.request(arrivals[slot]) }
+
   var requests = [Units(0); max_terminals]
   for slot, queue in queues { requests[slot] = queue.request(arrivals[slot]) }
   requests
 }
 
 fn run_queues(edit queues: [Queue], arrivals: Amounts, grants: Amounts) -> Fields {
+  require queues.size <= max_terminals
+  proved require every slot, queue in queues {
+    grants[slot] <= queue.request(arrivals[slot]) and queue.totals.arrived <= 1 << 96
+  }
+
+  claim never panics
+  claim terminates
+  claim queues.size == (old queues).size
+  claim every slot, queue in queues {
+    has_run(queue, (old queues)[slot], arrivals[slot], grants[slot])
+  }
+
+  claim result.queued[..queues.size] == queues.map(queue => queue.totals.queued)
+  claim result.dropped[..queues.size] == dropped_between(old queues, queues)
+  claim result.expired[..queues.size] == expired_between(old queues, queues)
+
   var fields = Fields {}
   for slot in 0..queues.size {
+    invariant every i in slot..queues.size { queues[i] == (old queues)[i] }
+    invariant every i in 0..slot { has_run(queues[i], (old queues)[i], arrivals[i], grants[i]) }
+    invariant every i in 0..slot {
+      (before, after) = ((old queues)[i].totals, queues[i].totals)
+      fields.queued[i] == after.queued
+        and fields.dropped[i] == after.dropped - before.dropped
+        and fields.expired[i] == after.expired - before.expired
+    }
+
     losses = queues[slot].run_frame(arrivals[slot], grants[slot])
     fields.queued[slot] = queues[slot].totals.queued
     fields.dropped[slot] = losses.dropped
@@ -55,6 +160,13 @@ fn run_queues(edit queues: [Queue], arrivals: Amounts, grants: Amounts) -> Field
   }
 
   fields
+}
+
+spec fn has_run(queue: Queue, earlier: Queue, arrivals: Int, grant: Int) -> Bool {
+  queue.follows(earlier, arrivals, grant)
+    and queue.buffer == earlier.buffer
+    and queue.deadline == earlier.deadline
+    and queue.totals.arrived == earlier.totals.arrived + arrivals
 }
 
 pub fn QueueReplay.summary(self) -> Text {
@@ -89,6 +201,9 @@ fn waits(totals: Totals) -> Text {
 // A half rounds up.
 fn mean_in_hundredths(total: i128, count: i128) -> Int {
   require count > 0
+  claim if total >= 0 {
+    (2 * result - 1) * count <= 200 * total < (2 * result + 1) * count
+  }
 
   Int((200 * total + count) / (2 * count))
 }
