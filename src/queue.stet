@@ -73,6 +73,8 @@ pub fn Queue.run_frame(edit self, arrivals: Units, grant: Units) -> Losses {
   dropped = arrivals - admitted
   proof new_batch_ages_the_rest(@batches.items(), admitted)
   @batches.push(admitted)
+
+  // Adding the batch has also made every earlier unit a frame older.
   prove waits_of(@batches.items()) == (old self).waits_with(arrivals)
   (total_wait, max_wait) = take_oldest(edit @batches, grant)
   expired = expire(edit @batches, @deadline)

@@ -86,12 +86,10 @@ fn put_losses(edit out: [u8], edit at: Size, network: Network, losses: [Units]) 
   claim out[..at] == (old out)[..old at] + loss_list(network.terminals(), losses, network.count)
 
   start = at
-  proof unfold loss_list(network.terminals(), losses, 0)
   for slot, terminal in network.terminals() {
     invariant at <= start + 22 * slot
     invariant out[..at] == (old out)[..start] + loss_list(network.terminals(), losses, slot)
 
-    proof unfold loss_list(network.terminals(), losses, slot + 1)
     if losses[slot] == 0 { continue }
     if at > start { put(edit out, edit at, ",") }
     put_number(edit out, edit at, terminal.id)

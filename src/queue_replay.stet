@@ -145,13 +145,9 @@ fn run_queues(edit queues: [Queue], arrivals: Amounts, grants: Amounts) -> Field
   var fields = Fields {}
   for slot in 0..queues.size {
     invariant every i in slot..queues.size { queues[i] == (old queues)[i] }
+
+    // The earlier queues have had their frame.
     invariant every i in 0..slot { has_run(queues[i], (old queues)[i], arrivals[i], grants[i]) }
-    invariant every i in 0..slot {
-      (before, after) = ((old queues)[i].totals, queues[i].totals)
-      fields.queued[i] == after.queued
-        and fields.dropped[i] == after.dropped - before.dropped
-        and fields.expired[i] == after.expired - before.expired
-    }
 
     losses = queues[slot].run_frame(arrivals[slot], grants[slot])
     fields.queued[slot] = queues[slot].totals.queued

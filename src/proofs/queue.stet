@@ -4,10 +4,7 @@ part of queue
 proof fn new_batch_ages_the_rest(batches: [Units], units: Units) {
   claim waits_of(batches + [units]) == waits_of(batches).map(wait => wait + 1) + repeated(0, units)
 
-  if not batches.is_empty() {
-    new_batch_ages_the_rest(batches[1..], units)
-    prove (batches + [units])[1..] == batches[1..] + [units]
-  }
+  if not batches.is_empty() { new_batch_ages_the_rest(batches[1..], units) }
 }
 
 proof fn oldest_batch_comes_first(batches: [Units], taken: Units) {
