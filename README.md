@@ -95,14 +95,18 @@ same output.
 - **The general code** serves every other network, and takes about 7 µs a frame, or 17 µs with the
   longest numbers.
 
+With `--queues` each frame depends on the one before, so a replay always takes a line at a time, on
+one core, with the general code. For 128 terminals that's about 18 µs a frame in the busy hour, or
+30 to 45 µs with the longest numbers, in 3 MB. slow/long_queues.py checks a minute of the latter.
+
 ## What's proved
 
 No frame is scheduled under a configuration whose assured rates add up to more than its capacity
 (src/network.stet).
 
-The rest is proved of `Replay.run_frame` in src/replay.stet, which turns a line of reports into a
-line of output in every replay. It holds for every network and every line, for both the vector code
-and the general code, and whatever lines came before.
+These are proved of `Replay.run_frame` in src/replay.stet, which turns a line of reports into a line
+of output in every replay without `--queues`. They hold for every network and every line, for both
+the vector code and the general code, and whatever lines came before.
 
 - Every terminal gets at least the lesser of its request and its assured rate, and no more than its
   request or its maximum.
@@ -120,6 +124,18 @@ and the general code, and whatever lines came before.
 - It never allocates or frees, and always ends. It can't crash, unless a count of frames passes
   2^63 - 1.
 
+With `--queues`, `QueueReplay.run_frame` in src/queue_replay.stet does that job. The same is proved
+of it, with a terminal's whole queue as its request, and so are these.
+
+- Each queue starts empty, and in each frame does just what the four steps above would do to a list
+  of single units. That covers what's dropped and what expires, the peak, and the sum and the
+  longest of the granted units' waits (`Queue.follows` in src/queue.stet).
+- For each terminal, after every frame, arrived = granted + dropped + expired + queued, and none of
+  those totals can overflow.
+- No queue exceeds its buffer. No unit is granted after its deadline, or ahead of an older one.
+- The line's `queued`, `dropped` and `expired` fields have just those amounts.
+- A bad frame changes no queue.
+
 ## What's only tested
 
 The proofs stop at one line in and one line out.
@@ -132,11 +148,13 @@ The proofs stop at one line in and one line out.
   tests race them in a simulation, and test/large_file.py runs them on the built program.
 - The summary, and which reason is given for a bad frame. The whole output is compared with a
   separate model's, and test/limits.py checks it for 128 terminals and the largest numbers.
+  test/queues.py does so with `--queues`, from a large file and from a pipe, paced and unpaced.
 - The exit codes, including when output is lost partway (test/lost_output.py).
 - That reading and writing use the heap no more for a long replay than for a short one, from a pipe,
-  paced or in blocks. test/heap.py counts the program's calls, and not those that Stet's runtime
-  makes for itself. It's skipped if Valgrind isn't installed.
+  paced, in blocks or with queues. test/heap.py counts the program's calls, and not those that
+  Stet's runtime makes for itself. It's skipped if Valgrind isn't installed.
 - That ordinary networks and lines do get the vector code.
-- Pacing, and that both versions keep up with 8,000 frames a second (test/frame_rate.sh).
+- Pacing, and that both versions and `--queues` keep up with 8,000 frames a second
+  (test/frame_rate.sh).
 
 Other indexes and sums in the code that reads and writes are checked at run time.
