@@ -1,11 +1,15 @@
 # Notes
 
 ## Open questions about the spec
-There are none.
+- What if a ranging window fits in the capacity, but leaves less than the assured rates add up to?
+  The ticket only refuses a window that's larger than the capacity. But a busy ranging frame would
+  then have to break an assured rate (rule 2) or grant some of the window (rule 8). Such a
+  configuration is refused, with exit 2, even if the recording would never have asked for that much.
+  If the live head end runs with one, the owner has to say which of those rules gives way.
 
 ## Rules that must always hold
-1. A configuration whose assured rates add up to more than the capacity is refused before the first
-   frame.
+1. A configuration whose assured rates, with any ranging window, add up to more than the capacity is
+   refused before the first frame.
 2. Every terminal gets the lesser of its request and its assured rate, whatever the others ask for.
 3. No terminal is granted more than it asked for, or more than its maximum.
 4. The grants in a frame never add up to more than its capacity, and no unit is left unused while a
@@ -14,14 +18,17 @@ There are none.
    would share it.
 6. Turning a frame's reports into grants never touches the heap.
 7. No line of reports can crash or hang a replay.
+8. No unit of a ranging window is ever granted. With `ranging WINDOW every INTERVAL`, a frame whose
+   number is a multiple of the interval has the capacity less the window, and every other frame has
+   the whole capacity. Idle frames count.
 
 With `--queues`, those hold with a terminal's whole queue as its request, and so do these.
 
-8. No unit is lost uncounted or counted twice. For each terminal, after every frame,
+9. No unit is lost uncounted or counted twice. For each terminal, after every frame,
    arrived = granted + dropped + expired + queued.
-9. No queue exceeds its buffer.
-10. No unit is granted after its deadline, or ahead of an older one in its queue.
-11. Memory doesn't grow with the replay's length.
+10. No queue exceeds its buffer.
+11. No unit is granted after its deadline, or ahead of an older one in its queue.
+12. Memory doesn't grow with the replay's length.
 
 ## Other rules
 - Surplus is shared in proportion to weight. Each unit goes to the terminal with the highest
@@ -37,11 +44,17 @@ With `--queues`, those hold with a terminal's whole queue as its request, and so
   terminal an assured rate above its maximum. It may have no terminals.
 - A terminal's fields come in the order shown, and all but `buffer` and `deadline` are required.
   Those two are checked even without `--queues`, and the message for a bad value names its field.
+- A configuration may have one `ranging` line, anywhere. Its window is from 0 to 4294967295 units,
+  and its interval from 1 to 4294967295 frames. A bad value, a malformed or second line, or a window
+  that doesn't fit is refused with a message that has the word "ranging".
+- A ranging window's units aren't counted in `unused`. A terminal that the smaller frame holds back
+  is starved. With `--queues`, units arrive, wait and expire in a ranging frame as in any other.
 - `#` starts a comment in the configuration, but not in the frames, so a frame's number is always
   its line number.
 - Only LF or CR LF ends a line of reports, and a lone CR is a space. A last line needs no ending.
 - If the start of standard input has already been read, as by a script that skips a header, the
-  replay takes only the rest, a line at a time. The first line of that is frame 1.
+  replay takes only the rest, a line at a time. The first line of that is frame 1, and ranging
+  frames are counted from there.
 - Reports may come in any order. Output lists terminals in order of id.
 - A frame is bad if its line is too long, or if a report is malformed, names an unknown terminal, or
   is a terminal's second. The run stops there. Earlier frames have been printed, and there's no
