@@ -14,7 +14,9 @@ pub spec fn are_from_terminals(network: Network, requests: Amounts) -> Bool {
   every slot in network.count..max_terminals { requests[slot] == 0 }
 }
 
-pub fn grant(network: Network, requests: Amounts) -> Amounts {
+// `capacity` is what the terminals share in this frame.
+pub fn grant(network: Network, capacity: Units, requests: Amounts) -> Amounts {
+  proved require network.can_have_frame(capacity)
   claim never allocates
   claim never frees
   claim never panics
@@ -26,11 +28,10 @@ pub fn grant(network: Network, requests: Amounts) -> Amounts {
   }
 
   // The grants fit in the frame, and fill it unless nobody could take more.
-  claim result[..network.count].sum() <= network.capacity
-  claim result[..network.count].sum() == network.capacity
-    or every slot, terminal in network.terminals() {
-      result[slot] == min(requests[slot], terminal.maximum)
-    }
+  claim result[..network.count].sum() <= capacity
+  claim result[..network.count].sum() == capacity or every slot, terminal in network.terminals() {
+    result[slot] == min(requests[slot], terminal.maximum)
+  }
 
   // No terminal is passed over: each surplus unit that was granted goes before each that wasn't.
   claim every served, winner in network.terminals() {
@@ -50,12 +51,12 @@ pub fn grant(network: Network, requests: Amounts) -> Amounts {
   }
 
   // Beyond its assured grant, each has just what handing out one unit at a time would give it.
-  claim shares_one_at_a_time(network, requests, result)
+  claim shares_one_at_a_time(network, capacity, requests, result)
 
-  var grants = [Units(0); max_terminals], spare = network.capacity
+  var grants = [Units(0); max_terminals], spare = capacity
   var offers = [Bid { wanted: 0, weight: 1 }; max_terminals]
   for slot, terminal in network.terminals() {
-    invariant grants[..slot].sum() + spare == network.capacity
+    invariant grants[..slot].sum() + spare == capacity
     invariant total_assured(network.terminals()[slot..]) <= spare
     invariant every i, done in network.terminals()[..slot] {
       grants[i] == min(requests[i], done.assured)
@@ -86,9 +87,14 @@ pub fn grant(network: Network, requests: Amounts) -> Amounts {
 }
 
 // Whether each grant is its assured part, and its share of the rest by the plain loop.
-pub spec fn shares_one_at_a_time(network: Network, requests: Amounts, grants: Amounts) -> Bool {
+pub spec fn shares_one_at_a_time(
+  network: Network,
+  capacity: Units,
+  requests: Amounts,
+  grants: Amounts,
+) -> Bool {
   assured = assured_grants_of(network, requests)
-  spare = network.capacity - assured.sum()
+  spare = capacity - assured.sum()
   spare >= 0 and every slot, first in assured {
     grants[slot] == first + plain.shares_for(bids_of(network, requests), Units(spare))[slot]
   }
@@ -107,14 +113,19 @@ spec fn bids_of(network: Network, requests: Amounts) -> [Bid] {
 }
 
 // The rules that `grant` claims, for grants that were worked out in some other way.
-pub spec fn keeps_the_rules(network: Network, requests: Amounts, grants: [Units]) -> Bool {
+pub spec fn keeps_the_rules(
+  network: Network,
+  capacity: Units,
+  requests: Amounts,
+  grants: [Units],
+) -> Bool {
   terminals = network.terminals()
   grants.size == terminals.size
     and (every slot, terminal in terminals {
       min(requests[slot], terminal.assured) <= grants[slot] <= min(requests[slot], terminal.maximum)
     })
-    and grants.sum() <= network.capacity
-    and (grants.sum() == network.capacity or every slot, terminal in terminals {
+    and grants.sum() <= capacity
+    and (grants.sum() == capacity or every slot, terminal in terminals {
       grants[slot] == min(requests[slot], terminal.maximum)
     })
     and every served, winner in terminals {
@@ -135,12 +146,17 @@ pub spec fn keeps_the_rules(network: Network, requests: Amounts, grants: [Units]
 }
 
 // Only one set of grants keeps the rules.
-pub proof fn rules_decide_the_grants(network: Network, requests: Amounts, grants: [Units]) {
-  require keeps_the_rules(network, requests, grants)
-  claim grant(network, requests)[..network.count] == grants
+pub proof fn rules_decide_the_grants(
+  network: Network,
+  capacity: Units,
+  requests: Amounts,
+  grants: [Units],
+) {
+  require network.can_have_frame(capacity), keeps_the_rules(network, capacity, requests, grants)
+  claim grant(network, capacity, requests)[..network.count] == grants
 
-  granted = grant(network, requests)[..network.count]
+  granted = grant(network, capacity, requests)[..network.count]
   prove every slot in 0..network.count { granted[slot] == grants[slot] } by {
-    none_has_more(network, requests, grants, granted, slot)
+    none_has_more(network, capacity, requests, grants, granted, slot)
   }
 }

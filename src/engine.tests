@@ -1,9 +1,10 @@
 import ./network { Terminal }
 
+// The grants in a frame of `capacity`, which may be smaller than the network's.
 fn grants_for(capacity: Units, terminals: [Terminal], asked: [Units]) -> List<Units> {
   var requests = [Units(0); max_terminals]
   requests[..asked.size].copy_from(asked)
-  copy grant(Network(capacity, terminals), requests)[..terminals.size]
+  copy grant(Network(1000, terminals), capacity, requests)[..terminals.size]
 }
 
 const light = Terminal { id: 1, assured: 30, maximum: 100, weight: 1 }

@@ -15,6 +15,7 @@ pub const max_bytes = max_terminals * (22 + 11) + 80
 pub spec fn text(
   frame_number: Int,
   network: Network,
+  capacity: Int,
   grants: [Units],
   starved: [Bool],
   capped: [Bool],
@@ -29,7 +30,7 @@ pub spec fn text(
     + " grants="
     + grant_list(terminals, grants, network.count)
     + " unused="
-    + signed_decimal(network.capacity - grants.sum())
+    + signed_decimal(capacity - grants.sum())
     + " starved="
     + id_list(terminals, starved, network.count)
     + " capped="
@@ -71,17 +72,19 @@ pub fn write(
   edit out: [u8],
   frame_number: FrameNumber,
   network: Network,
+  capacity: Units,
   grants: Amounts,
   outcomes: [Outcome; max_terminals],
 ) -> Size {
   require out.size >= max_bytes
-  proved require grants[..network.count].sum() <= network.capacity
+  proved require grants[..network.count].sum() <= capacity
   claim never panics
   claim terminates
   claim result <= max_bytes and out.size == (old out).size
   claim out[..result] == text(
     frame_number,
     network,
+    capacity,
     grants[..network.count],
     outcome.flags(outcomes, :starved),
     outcome.flags(outcomes, :capped),
@@ -94,7 +97,7 @@ pub fn write(
   put(edit out, edit at, " grants=")
   put_grants(edit out, edit at, network, grants[..network.count])
   put(edit out, edit at, " unused=")
-  put_number(edit out, edit at, network.capacity - grants[..network.count].sum())
+  put_number(edit out, edit at, capacity - grants[..network.count].sum())
   put(edit out, edit at, " starved=")
   put_ids(edit out, edit at, network, outcomes, :starved)
   put(edit out, edit at, " capped=")

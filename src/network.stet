@@ -85,6 +85,11 @@ pub fn Network.new(capacity: Units, listed: [Terminal]) -> Network fails Refusal
 
 pub fn Network.terminals(self) -> [Terminal] { @slots[..@count] }
 
+// Whether a frame of this size can meet every assured rate, and is no larger than the network's.
+pub spec fn Network.can_have_frame(self, capacity: Int) -> Bool {
+  total_assured(@terminals()) <= capacity <= @capacity
+}
+
 // Reports usually come in order of id, so a good `guess` saves the search.
 pub fn Network.slot_of(self, id: Id, guess: Size) -> Slot? {
   claim (result is not none) == @terminals().any(terminal => terminal.id == id)

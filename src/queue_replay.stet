@@ -59,14 +59,15 @@ pub fn QueueReplay.run_frame(edit self, report_line: [u8], edit out: [u8]) -> Si
   // In any other, each terminal requests its whole queue, and its grant keeps the usual rules.
   claim if reports.parse(old @network, report_line) returns arrivals {
     requests = requests_of(old @queues, arrivals)
-    grants = engine.grant(@network, requests)
+    capacity = @network.capacity
+    grants = engine.grant(@network, capacity, requests)
     succeeds
       and (every slot, queue in old @queues {
         requests[slot] == queue.waits_with(arrivals[slot]).size
           and @queues[slot].follows(queue, arrivals[slot], grants[slot])
       })
-      and engine.keeps_the_rules(@network, requests, grants[..@network.count])
-      and engine.shares_one_at_a_time(@network, requests, grants)
+      and engine.keeps_the_rules(@network, capacity, requests, grants[..@network.count])
+      and engine.shares_one_at_a_time(@network, capacity, requests, grants)
       and result <= queue_line.max_bytes
       and @records(requests, out[..result], old self)
   }
@@ -77,10 +78,11 @@ pub fn QueueReplay.run_frame(edit self, report_line: [u8], edit out: [u8]) -> Si
   }
 
   requests = requests_of(@queues, arrivals)
-  grants = engine.grant(@network, requests)
+  capacity = @network.capacity
+  grants = engine.grant(@network, capacity, requests)
   fields = run_queues(edit @queues, arrivals, grants)
   outcomes = outcome.of_frame(@network, requests, grants, edit @tallies)
-  size = frame_line.write(edit out, @frames_done, @network, grants, outcomes)
+  size = frame_line.write(edit out, @frames_done, @network, capacity, grants, outcomes)
   queue_line.extend(edit out, size, @network, fields)
 }
 
@@ -88,11 +90,12 @@ pub fn QueueReplay.run_frame(edit self, report_line: [u8], edit out: [u8]) -> Si
 spec fn QueueReplay.records(self, requests: Amounts, line: [u8], earlier: QueueReplay) -> Bool {
   require earlier.network == @network
 
-  grants = engine.grant(@network, requests)
+  capacity = @network.capacity
+  grants = engine.grant(@network, capacity, requests)
   starved = outcome.slots(:starved, @network, requests, grants)
   capped = outcome.slots(:capped, @network, requests, grants)
   line == queue_line.text(
-    frame_line.text(@frames_done, @network, grants[..@network.count], starved, capped),
+    frame_line.text(@frames_done, @network, capacity, grants[..@network.count], starved, capped),
     @network,
     @queues.map(queue => queue.totals.queued),
     dropped_between(earlier.queues, @queues),

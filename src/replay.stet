@@ -61,10 +61,11 @@ pub fn Replay.run_frame(edit self, report_line: [u8], edit out: [u8]) -> Size fa
   // Any other is scheduled. Whichever code runs, the line and the tallies are those of the general
   // engine's grants, which keep the rules.
   claim if reports.parse(old @network, report_line) returns requests {
-    grants = engine.grant(@network, requests)
+    capacity = @network.capacity
+    grants = engine.grant(@network, capacity, requests)
     succeeds
-      and engine.keeps_the_rules(@network, requests, grants[..@network.count])
-      and engine.shares_one_at_a_time(@network, requests, grants)
+      and engine.keeps_the_rules(@network, capacity, requests, grants[..@network.count])
+      and engine.shares_one_at_a_time(@network, capacity, requests, grants)
       and result <= frame_line.max_bytes
       and @records(requests, out[..result], old @tallies)
   }
@@ -77,10 +78,18 @@ pub fn Replay.run_frame(edit self, report_line: [u8], edit out: [u8]) -> Size fa
 
 // Whether the line is the latest frame's, and that frame has been added to the `earlier` tallies.
 spec fn Replay.records(self, requests: Amounts, line: [u8], earlier: Tallies) -> Bool {
-  grants = engine.grant(@network, requests)
+  capacity = @network.capacity
+  grants = engine.grant(@network, capacity, requests)
   starved = outcome.slots(:starved, @network, requests, grants)
   capped = outcome.slots(:capped, @network, requests, grants)
-  line == frame_line.text(@frames_done, @network, grants[..@network.count], starved, capped)
+  line == frame_line.text(
+    @frames_done,
+    @network,
+    capacity,
+    grants[..@network.count],
+    starved,
+    capped,
+  )
     and outcome.adds_frame(earlier.starved, starved, @tallies.starved)
     and outcome.adds_frame(earlier.capped, capped, @tallies.capped)
 }
@@ -89,9 +98,11 @@ inline fn Replay.run_in_vectors(edit self, report_line: [u8], edit out: [u8]) ->
   edit vectors = @vectors else return @run_generally(report_line, edit out)
   requests =
     vectors.parser.parse(report_line) else vector_reports.parse_generally(@network, report_line)
-  schedule = vectors.rates.schedule(requests)
-  prove reports.parse(@network, report_line) returns full and schedule.is_for(@network, full)
-  vectors.layout.write(edit out, @frames_done, schedule, edit @tallies)
+  capacity = @network.capacity
+  schedule = vectors.rates.schedule(u16(capacity), requests)
+  prove reports.parse(@network, report_line) returns full
+    and schedule.is_for(@network, capacity, full)
+  vectors.layout.write(edit out, @frames_done, proof_only(capacity), schedule, edit @tallies)
 }
 
 fn Replay.run_generally(edit self, report_line: [u8], edit out: [u8]) -> Size
@@ -99,9 +110,10 @@ fn Replay.run_generally(edit self, report_line: [u8], edit out: [u8]) -> Size
   require out.size >= frame_line.max_bytes
 
   requests = reports.parse(@network, report_line)
-  grants = engine.grant(@network, requests)
+  capacity = @network.capacity
+  grants = engine.grant(@network, capacity, requests)
   outcomes = outcome.of_frame(@network, requests, grants, edit @tallies)
-  frame_line.write(edit out, @frames_done, @network, grants, outcomes)
+  frame_line.write(edit out, @frames_done, @network, capacity, grants, outcomes)
 }
 
 // Goes on from a later place in the recording, when other cores have the frames in between.

@@ -6,7 +6,7 @@
 // terminal that's still hungry, and those go out in the order that they're due.
 part proofs/vector_engine
 
-import ./bids { goes_before, max_terminals }
+import ./bids { Units, goes_before, max_terminals }
 import ./engine { Amounts }
 import ./network { Network, Terminal }
 import ./outcome { Outcome }
@@ -23,7 +23,6 @@ const max_ticks_per_round = too_large / 2
 
 // The lanes after the last terminal have zeros.
 pub type Rates {
-  capacity: u16,
   assured: Rows,
   maximum: Rows,
   weights: Rows,
@@ -31,7 +30,7 @@ pub type Rates {
   ticks_per_round: ProofOnly<Int>,
   pub readonly network: ProofOnly<Network>,
 }
-  claim @capacity == @network.capacity and @capacity < too_large
+  claim @network.capacity < too_large
   claim every slot in 0..max_terminals {
     if slot < @network.count {
       terminal = @network.terminals()[slot]
@@ -72,7 +71,6 @@ pub fn Rates.of(network: Network) -> Rates? {
   weights = rows.of_terminals(network, terminal => u16(terminal.weight))
   proof sums_like_terminals(lanes(weights), terminals, t => t.weight)
   Rates {
-    capacity: u16(network.capacity),
     assured: rows.of_terminals(network, terminal => u16(terminal.assured)),
     maximum: rows.of_terminals(network, terminal => narrow(terminal.maximum)),
     weights,
@@ -85,54 +83,58 @@ pub fn Rates.of(network: Network) -> Rates? {
 pub data Schedule { grants: [u16; max_terminals], unused: u16, starved: SlotSet, capped: SlotSet }
 
 // Whether this has the general engine's grants for the requests, and what follows from those.
-pub spec fn Schedule.is_for(self, network: Network, requests: Amounts) -> Bool {
-  grants = engine.grant(network, requests)
+pub spec fn Schedule.is_for(self, network: Network, capacity: Units, requests: Amounts) -> Bool {
+  require network.can_have_frame(capacity)
+
+  grants = engine.grant(network, capacity, requests)
   @grants[..network.count] == grants[..network.count]
-    and @unused == network.capacity - grants[..network.count].sum()
+    and @unused == capacity - grants[..network.count].sum()
     and @starved.members() == outcome.slots(:starved, network, requests, grants)
     and @capped.members() == outcome.slots(:capped, network, requests, grants)
 }
 
-pub simd fn Rates.schedule(self, requests: Rows) -> Schedule {
+pub simd fn Rates.schedule(self, capacity: u16, requests: Rows) -> Schedule {
+  proved require @network.can_have_frame(capacity)
   claim never panics
   claim terminates
   claim every full: Amounts {
     if rows.narrows(full, requests) and engine.are_from_terminals(@network, full) {
-      result.is_for(@network, full)
+      result.is_for(@network, capacity, full)
     }
   }
 
   usable = rows.filled_by((r, k) => min(requests[r][k], @maximum[r][k]))
   demand = total(usable)
-  grants = if demand <= @capacity { usable } else { @fill_frame(usable) }
+  grants = if demand <= capacity { usable } else { @fill_frame(capacity, usable) }
   schedule = Schedule {
     grants: rows.flatten(grants),
-    unused: @capacity - min(demand, @capacity),
+    unused: capacity - min(demand, capacity),
     starved: SlotSet.of((r, k) => grants[r][k] < usable[r][k]),
     capped: SlotSet.of((r, k) => (grants[r][k] == usable[r][k]) & (usable[r][k] < requests[r][k])),
   }
 
   prove every full: Amounts {
     if rows.narrows(full, requests) and engine.are_from_terminals(@network, full) {
-      schedule.is_for(@network, full)
+      schedule.is_for(@network, capacity, full)
     }
   } by {
-    @is_the_engines(full, usable, grants, schedule)
+    @is_the_engines(capacity, full, usable, grants, schedule)
   }
 
   schedule
 }
 
-inline fn Rates.fill_frame(self, usable: Rows) -> Rows {
+inline fn Rates.fill_frame(self, capacity: u16, usable: Rows) -> Rows {
+  proved require @network.can_have_frame(capacity)
   proved require every slot, most in lanes(@maximum) { lanes(usable)[slot] <= most }
-  proved require lanes(usable).sum() > @capacity
-  claim @is_fair(usable, result)
+  proved require lanes(usable).sum() > capacity
+  claim @is_fair(capacity, usable, result)
 
   wanted = rows.filled_by((r, k) => usable[r][k].saturating_sub(@assured[r][k]))
   assured = rows.filled_by((r, k) => min(usable[r][k], @assured[r][k]))
   proof sums_like_terminals(lanes(assured), @network.terminals(), terminal => terminal.assured)
   proof sums_add(lanes(assured), lanes(wanted), lanes(usable))
-  shares = @share_surplus(wanted, @capacity - total(assured))
+  shares = @share_surplus(wanted, capacity - total(assured))
   grants = rows.filled_by((r, k) => assured[r][k] + shares[r][k])
   proof sums_add(lanes(assured), lanes(shares), lanes(grants))
   grants

@@ -5,7 +5,7 @@
 part proofs/vector_line
 
 import masks
-import ./bids { max_terminals }
+import ./bids { Units, max_terminals }
 import ./digits { put_number, put_units, spells }
 import ./frame_line { FrameNumber, grant_list, grant_prefix, id_list, put }
 import ./network { Network, Slot, Terminal }
@@ -62,6 +62,7 @@ pub fn Layout.write(
   self,
   edit out: [u8],
   frame_number: FrameNumber,
+  capacity: ProofOnly<Units>,
   schedule: Schedule,
   edit tallies: Tallies,
 ) -> Size {
@@ -69,7 +70,7 @@ pub fn Layout.write(
   spec starved = schedule.starved.members()
   spec capped = schedule.capped.members()
   spec grants = schedule.grants[..@network.count]
-  proved require schedule.unused == @network.capacity - grants.sum()
+  proved require schedule.unused == capacity - grants.sum()
   proved require every slot in @network.count..max_terminals {
     not starved[slot] and not capped[slot]
   }
@@ -78,7 +79,7 @@ pub fn Layout.write(
   claim if old tallies.have_room() { outcome.too_many_frames never called }
   claim terminates
   claim result <= frame_line.max_bytes and out.size == (old out).size
-  claim out[..result] == frame_line.text(frame_number, @network, grants, starved, capped)
+  claim out[..result] == frame_line.text(frame_number, @network, capacity, grants, starved, capped)
   claim outcome.adds_frame(old tallies.starved, starved, tallies.starved)
   claim outcome.adds_frame(old tallies.capped, capped, tallies.capped)
 

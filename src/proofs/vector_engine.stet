@@ -254,9 +254,9 @@ proof fn Rates.cut_is_in_turn(self, wanted: Rows, shares: Rows, time: Int) {
 
 // The engine's rules, in lanes. What a terminal can use is the lesser of its request and its
 // maximum.
-spec fn Rates.is_fair(self, usable: Rows, grants: Rows) -> Bool {
+spec fn Rates.is_fair(self, capacity: u16, usable: Rows, grants: Rows) -> Bool {
   (assured, weights) = (lanes(@assured), lanes(@weights))
-  lanes(grants).sum() == min(lanes(usable).sum(), @capacity)
+  lanes(grants).sum() == min(lanes(usable).sum(), capacity)
     and (every slot, most in lanes(usable) {
       min(most, assured[slot]) <= lanes(grants)[slot] <= most
     })
@@ -290,41 +290,49 @@ proof fn is_common_multiple(ticks: Int, weight: Int, divisor: Int) {
 }
 
 // No grant reaches `too_large`, so it makes no difference that larger amounts were cut down to it.
-proof fn Rates.grants_are_the_engines(self, requests: Amounts, usable: Rows, grants: Rows) {
+proof fn Rates.grants_are_the_engines(
+  self,
+  capacity: u16,
+  requests: Amounts,
+  usable: Rows,
+  grants: Rows,
+) {
   require every slot, most in lanes(@maximum) { lanes(usable)[slot] == min(requests[slot], most) }
-  require @is_fair(usable, grants)
-  claim engine.grant(@network, requests)[..@network.count] == lanes(grants)[..@network.count]
+  require @network.can_have_frame(capacity), @is_fair(capacity, usable, grants)
+  claim engine.grant(@network, capacity, requests)[..@network.count]
+    == lanes(grants)[..@network.count]
   claim lanes(grants)[..@network.count].sum() == lanes(grants).sum()
   claim every granted in lanes(grants) { granted < too_large }
 
   granted = lanes(grants)[..@network.count]
   prove lanes(grants)[@network.count..].sum() == 0
   prove granted.sum() == lanes(grants).sum()
-  prove every amount in lanes(grants) { amount <= @capacity }
+  prove every amount in lanes(grants) { amount <= capacity }
   sums_in_order(lanes(grants), lanes(usable))
-  engine.rules_decide_the_grants(@network, requests, granted)
+  engine.rules_decide_the_grants(@network, capacity, requests, granted)
 }
 
 proof fn Rates.is_the_engines(
   self,
+  capacity: u16,
   requests: Amounts,
   usable: Rows,
   grants: Rows,
   schedule: Schedule,
 ) {
   require every slot, most in lanes(@maximum) { lanes(usable)[slot] == min(requests[slot], most) }
-  require @is_fair(usable, grants)
+  require @network.can_have_frame(capacity), @is_fair(capacity, usable, grants)
   require engine.are_from_terminals(@network, requests)
-  require schedule.grants == lanes(grants), schedule.unused == @capacity - lanes(grants).sum()
+  require schedule.grants == lanes(grants), schedule.unused == capacity - lanes(grants).sum()
   require every slot, granted in lanes(grants) {
     schedule.starved.members()[slot] == (granted < lanes(usable)[slot])
       and schedule.capped.members()[slot]
         == (granted == lanes(usable)[slot] and granted < narrow(requests[slot]))
   }
 
-  claim schedule.is_for(@network, requests)
+  claim schedule.is_for(@network, capacity, requests)
 
-  @grants_are_the_engines(requests, usable, grants)
+  @grants_are_the_engines(capacity, requests, usable, grants)
   prove every slot, terminal in @network.terminals() {
     ending = Outcome.of(terminal, requests[slot], lanes(grants)[slot])
     schedule.starved.members()[slot] == (ending == :starved)
