@@ -1,4 +1,5 @@
-// A network that the scheduler can serve: its frame capacity, and its terminals in order of id.
+// A network that the scheduler can serve: its frame capacity, any ranging window, and its terminals
+// in order of id.
 import ./bids { Units, Weight, max_terminals }
 
 pub type Id = u32
@@ -23,15 +24,28 @@ pub data Terminal {
   deadline: Wait = max_deadline,
 } where assured <= maximum
 
+pub type Interval = u32 where it >= 1
+
+// Keeps `window` units back in each frame whose number is a multiple of `interval`.
+pub data Ranging { window: Units, interval: Interval }
+
+pub fn window_of(ranging: Ranging?) -> Units { ranging?.window else 0 }
+
 pub type Network {
   pub readonly capacity: Units,
+  pub readonly ranging: Ranging?,
   pub readonly count: Count,
   slots: [Terminal; max_terminals],
 }
-  claim total_assured(@slots[..@count]) <= @capacity
+  claim total_assured(@slots[..@count]) + window_of(@ranging) <= @capacity
   claim ids_ascend(@slots[..@count])
 
-pub type Refusal = too_many_terminals | repeated_id(Id) | overbooked(assured: Int, capacity: Units)
+pub type Refusal =
+  | too_many_terminals
+  | repeated_id(Id)
+  | overbooked(assured: Int, capacity: Units)
+  | window_too_large(window: Units, capacity: Units)
+  | window_takes_assured(assured: Int, left: Units)
 
 Refusal is Shown {
   fn text(self) -> Text {
@@ -40,6 +54,10 @@ Refusal is Shown {
       :repeated_id(id) => "terminal {id} is listed twice"
       :overbooked(assured, capacity) =>
         "the assured rates add up to {assured}, which is more than the capacity of {capacity}"
+      :window_too_large(window, capacity) =>
+        "the ranging window of {window} is more than the capacity of {capacity}"
+      :window_takes_assured(assured, left) =>
+        "the assured rates add up to {assured}, but a ranging frame only has {left} to grant"
     }
   }
 }
@@ -60,11 +78,16 @@ spec fn ids_differ(terminals: [Terminal]) -> Bool {
   }
 }
 
-pub fn Network.new(capacity: Units, listed: [Terminal]) -> Network fails Refusal {
+pub fn Network.new(capacity: Units, listed: [Terminal], ranging: Ranging? = none) -> Network
+    fails Refusal {
   claim succeeds
-    == (listed.size <= max_terminals and ids_differ(listed) and total_assured(listed) <= capacity)
+    == (listed.size <= max_terminals
+      and ids_differ(listed)
+      and total_assured(listed) + window_of(ranging) <= capacity)
   claim if succeeds {
-    result.capacity == capacity and is_permutation(result.terminals(), listed)
+    result.capacity == capacity
+      and result.ranging == ranging
+      and is_permutation(result.terminals(), listed)
   }
 
   if listed.size > max_terminals { fail Refusal.too_many_terminals }
@@ -74,16 +97,30 @@ pub fn Network.new(capacity: Units, listed: [Terminal]) -> Network fails Refusal
     if sorted[at - 1].id == sorted[at].id { fail Refusal.repeated_id(sorted[at].id) }
   }
 
+  window = window_of(ranging)
+  if window > capacity { fail Refusal.window_too_large(window, capacity) }
+
   assured = listed.sum(terminal => Int(terminal.assured))
   if assured > capacity { fail Refusal.overbooked(assured, capacity) }
+  if assured > capacity - window {
+    fail Refusal.window_takes_assured(assured, capacity - window)
+  }
 
   var slots = [Terminal { id: 0, assured: 0, maximum: 0, weight: 1 }; max_terminals]
   slots[..sorted.size].copy_from(sorted)
   prove slots[..sorted.size] == sorted
-  Network { capacity, count: sorted.size, slots }
+  Network { capacity, ranging, count: sorted.size, slots }
 }
 
 pub fn Network.terminals(self) -> [Terminal] { @slots[..@count] }
+
+// What the terminals share in the frame with this number.
+pub fn Network.capacity_in(self, frame_number: Int) -> Units {
+  claim @can_have_frame(result)
+
+  ranging = @ranging else return @capacity
+  if frame_number % ranging.interval == 0 { @capacity - ranging.window } else { @capacity }
+}
 
 // Whether a frame of this size can meet every assured rate, and is no larger than the network's.
 pub spec fn Network.can_have_frame(self, capacity: Int) -> Bool {

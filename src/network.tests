@@ -31,3 +31,35 @@ test "terminals are kept in order of id, and found whatever the guess" {
   expect network.slot_of(4, guess) == 0 and network.slot_of(900, guess) == 2
   expect network.slot_of(each(0, 5, 901), guess) is none
 }
+
+fn ranged(window: Units, interval: Interval, assured: Units = 0) -> Network fails Refusal {
+  Network(100, [terminal(1, assured)], Ranging { window, interval })
+}
+
+test "a ranging window may fill the frame, but not exceed it" {
+  expect ranged(100, 5) succeeds
+  expect ranged(101, 5, each(0, 101)) fails :window_too_large(101, 100)
+  expect ranged(Units.max_value(), 5) fails :window_too_large(_, 100)
+}
+
+test "a ranging window has to leave room for the assured rates" {
+  expect ranged(60, 5, assured: 40) succeeds
+  expect ranged(61, 5, assured: 40) fails :window_takes_assured(40, 39)
+}
+
+fn capacity_with_40_kept(interval: Interval, frame_number: Int) -> Units {
+  ranged(40, interval).capacity_in(frame_number)
+}
+
+test capacity_with_40_kept {
+  1, 1                         => 60
+  8000, 1                      => 100
+  8000, 7999                   => 100
+  8000, 8000                   => 60
+  8000, 8001                   => 100
+  8000, 16_000                 => 60
+  8000, 4_294_975_296          => 100
+  4_294_967_295, 4_294_967_295 => 60
+  4_294_967_295, 4_294_967_296 => 100
+  4_294_967_295, 8_589_934_590 => 60
+}

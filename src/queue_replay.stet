@@ -59,7 +59,7 @@ pub fn QueueReplay.run_frame(edit self, report_line: [u8], edit out: [u8]) -> Si
   // In any other, each terminal requests its whole queue, and its grant keeps the usual rules.
   claim if reports.parse(old @network, report_line) returns arrivals {
     requests = requests_of(old @queues, arrivals)
-    capacity = @network.capacity
+    capacity = @network.capacity_in(@frames_done)
     grants = engine.grant(@network, capacity, requests)
     succeeds
       and (every slot, queue in old @queues {
@@ -78,7 +78,7 @@ pub fn QueueReplay.run_frame(edit self, report_line: [u8], edit out: [u8]) -> Si
   }
 
   requests = requests_of(@queues, arrivals)
-  capacity = @network.capacity
+  capacity = @network.capacity_in(@frames_done)
   grants = engine.grant(@network, capacity, requests)
   fields = run_queues(edit @queues, arrivals, grants)
   outcomes = outcome.of_frame(@network, requests, grants, edit @tallies)
@@ -90,7 +90,7 @@ pub fn QueueReplay.run_frame(edit self, report_line: [u8], edit out: [u8]) -> Si
 spec fn QueueReplay.records(self, requests: Amounts, line: [u8], earlier: QueueReplay) -> Bool {
   require earlier.network == @network
 
-  capacity = @network.capacity
+  capacity = @network.capacity_in(@frames_done)
   grants = engine.grant(@network, capacity, requests)
   starved = outcome.slots(:starved, @network, requests, grants)
   capped = outcome.slots(:capped, @network, requests, grants)

@@ -61,7 +61,7 @@ pub fn Replay.run_frame(edit self, report_line: [u8], edit out: [u8]) -> Size fa
   // Any other is scheduled. Whichever code runs, the line and the tallies are those of the general
   // engine's grants, which keep the rules.
   claim if reports.parse(old @network, report_line) returns requests {
-    capacity = @network.capacity
+    capacity = @network.capacity_in(@frames_done)
     grants = engine.grant(@network, capacity, requests)
     succeeds
       and engine.keeps_the_rules(@network, capacity, requests, grants[..@network.count])
@@ -78,7 +78,7 @@ pub fn Replay.run_frame(edit self, report_line: [u8], edit out: [u8]) -> Size fa
 
 // Whether the line is the latest frame's, and that frame has been added to the `earlier` tallies.
 spec fn Replay.records(self, requests: Amounts, line: [u8], earlier: Tallies) -> Bool {
-  capacity = @network.capacity
+  capacity = @network.capacity_in(@frames_done)
   grants = engine.grant(@network, capacity, requests)
   starved = outcome.slots(:starved, @network, requests, grants)
   capped = outcome.slots(:capped, @network, requests, grants)
@@ -98,7 +98,7 @@ inline fn Replay.run_in_vectors(edit self, report_line: [u8], edit out: [u8]) ->
   edit vectors = @vectors else return @run_generally(report_line, edit out)
   requests =
     vectors.parser.parse(report_line) else vector_reports.parse_generally(@network, report_line)
-  capacity = @network.capacity
+  capacity = @network.capacity_in(@frames_done)
   schedule = vectors.rates.schedule(u16(capacity), requests)
   prove reports.parse(@network, report_line) returns full
     and schedule.is_for(@network, capacity, full)
@@ -110,7 +110,7 @@ fn Replay.run_generally(edit self, report_line: [u8], edit out: [u8]) -> Size
   require out.size >= frame_line.max_bytes
 
   requests = reports.parse(@network, report_line)
-  capacity = @network.capacity
+  capacity = @network.capacity_in(@frames_done)
   grants = engine.grant(@network, capacity, requests)
   outcomes = outcome.of_frame(@network, requests, grants, edit @tallies)
   frame_line.write(edit out, @frames_done, @network, capacity, grants, outcomes)

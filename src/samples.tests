@@ -2,7 +2,7 @@
 import sim
 import ./bids { Units, Weight, max_terminals }
 import ./engine { Amounts }
-import ./network { Id, Network, Terminal }
+import ./network { Id, Interval, Network, Ranging, Terminal }
 
 // The last two sets have about as many ticks in a round as the vector engine allows.
 const weight_sets: List<List<Int>> = [
@@ -30,7 +30,15 @@ pub fn any_network() -> Network {
     }
   })
 
-  Network(Units(capacity), terminals) catch refusal { panic("{refusal}") }
+  spare = capacity - terminals.sum(terminal => Int(terminal.assured))
+  window = Units(sim.one_of([Sim.below(spare + 1), spare]))
+  ranging: Ranging? = if Sim.below(2) == 0 {
+    none
+  } else {
+    Ranging { window, interval: Interval(1 + Sim.below(3)) }
+  }
+
+  Network(Units(capacity), terminals, ranging) catch refusal { panic("{refusal}") }
 }
 
 pub fn any_requests(network: Network) -> Amounts {
