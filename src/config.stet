@@ -1,19 +1,23 @@
 // Reads a configuration file, in which # starts a comment:
 //
 //     capacity 1000
+//     ranging 40 every 8000
 //     terminal 1 assured 100 maximum 600 weight 2
 //     terminal 2 assured 100 maximum 600 weight 2 buffer 5000 deadline 40
 import ./bids { Units, Weight }
-import ./network { Network, Terminal, Wait }
+import ./network { Interval, Network, Ranging, Terminal, Wait }
 
 table Problem     | message: Str {
-  unknown_line    | "expected `capacity N` or `terminal ID assured N maximum N weight N [buffer N] [deadline N]`"
+  unknown_line    | "expected `capacity N`, `ranging N every N` or `terminal ID assured N maximum N weight N [buffer N] [deadline N]`"
   bad_number      | "an id, a capacity or a rate has to be a whole number from 0 to 4294967295"
   bad_weight      | "a weight has to be a whole number from 1 to 65535"
   bad_buffer      | "a buffer has to be a whole number from 0 to 4294967295"
   bad_deadline    | "a deadline has to be a whole number from 0 to 1000"
+  bad_window      | "a ranging window has to be a whole number from 0 to 4294967295"
+  bad_interval    | "a ranging interval has to be a whole number from 1 to 4294967295"
   above_maximum   | "the assured rate is above the maximum"
   second_capacity | "the capacity was already given"
+  second_ranging  | "the ranging window was already given"
 }
 
 pub type Invalid = bad_line(number: Int, Problem) | no_capacity | refused(network.Refusal)
@@ -28,22 +32,24 @@ Invalid is Shown {
   }
 }
 
-type Line = blank | capacity(Units) | terminal(Terminal)
+type Line = blank | capacity(Units) | ranging(Ranging) | terminal(Terminal)
 
 pub fn parse(text: Str) -> Network fails Invalid {
-  var capacity: Units? = none, terminals = List<Terminal>()
+  var capacity: Units? = none, ranging: Ranging? = none, terminals = List<Terminal>()
   for index, line in text.trim_prefix("\u{feff}").lines() {
     parsed = parse_line(line) catch problem { fail Invalid.bad_line(index + 1, problem) }
     match parsed {
       :blank => {}
       :capacity(_) if capacity is not none => fail Invalid.bad_line(index + 1, :second_capacity)
       :capacity(units) => capacity = units
+      :ranging(_) if ranging is not none => fail Invalid.bad_line(index + 1, :second_ranging)
+      :ranging(given) => ranging = given
       :terminal(terminal) => terminals.push(terminal)
     }
   }
 
   units = capacity else fail Invalid.no_capacity
-  Network(units, terminals) catch refusal { fail Invalid.refused(refusal) }
+  Network(units, terminals, ranging) catch refusal { fail Invalid.refused(refusal) }
 }
 
 fn parse_line(line: Str) -> Line fails Problem {
@@ -52,6 +58,8 @@ fn parse_line(line: Str) -> Line fails Problem {
   match words {
     [] => :blank
     ["capacity", units] => :capacity(parse_number(units))
+    ["ranging", window, "every", interval] =>
+      :ranging(Ranging { window: parse_window(window), interval: parse_interval(interval) })
     ["terminal", id, "assured", assured, "maximum", maximum, "weight", weight, ..] =>
       :terminal(with_queue_limits(parse_terminal(id, assured, maximum, weight), words[8..]))
     else => fail Problem.unknown_line
@@ -95,4 +103,13 @@ fn parse_buffer(word: Str) -> Units fails Problem {
 fn parse_deadline(word: Str) -> Wait fails Problem {
   number = word.parse_digits(10) else fail Problem.bad_deadline
   Wait.of(number) else fail Problem.bad_deadline
+}
+
+fn parse_window(word: Str) -> Units fails Problem {
+  parse_number(word) catch _ { fail Problem.bad_window }
+}
+
+fn parse_interval(word: Str) -> Interval fails Problem {
+  number = word.parse_digits(10) else fail Problem.bad_interval
+  Interval.of(number) else fail Problem.bad_interval
 }

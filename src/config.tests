@@ -65,6 +65,34 @@ test problem_in_ending {
   "buffer 1 deadline 1 extra" => :unknown_line
 }
 
+fn ranging_in(line: Str) -> Ranging? { parse("{line}\ncapacity 4294967295").ranging }
+
+test ranging_in {
+  "# ranging 1 every 1"                   => none
+  "ranging 0 every 1"                     => Ranging { window: 0, interval: 1 }
+  " ranging\t40 every 8000 # each second" => Ranging { window: 40, interval: 8000 }
+  "ranging 4294967295 every 4294967295"   => Ranging { window: 4_294_967_295, interval: 4_294_967_295 }
+}
+
+fn problem_in_ranging(ending: Str) -> Problem? { problem_in("ranging {ending}") }
+
+test problem_in_ranging {
+  "4294967296 every 1" => :bad_window
+  "-1 every 1"         => :bad_window
+  "some every 1"       => :bad_window
+  "1 every 0"          => :bad_interval
+  "1 every 4294967296" => :bad_interval
+  "1 every 4294967297" => :bad_interval
+  "1 every 1.5"        => :bad_interval
+  ""                   => :unknown_line
+  "1"                  => :unknown_line
+  "1 every"            => :unknown_line
+  "1 each 2"           => :unknown_line
+  "1 every 2 frames"   => :unknown_line
+}
+
+expect parse("ranging 0 every 1\ncapacity 1\nranging 0 every 1") fails :bad_line(3, :second_ranging)
+
 expect parse("") fails :no_capacity
 
 expect parse("capacity 1\nterminal 1 assured 2 maximum 2 weight 1") fails :refused(

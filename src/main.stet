@@ -26,7 +26,7 @@ const max_cores = 8
 // Turns each frame's queue reports into upstream grants. Each line of standard input is one frame,
 // such as `1:300 7:45`, where terminal 1 requests 300 units and terminal 7 requests 45.
 data Options {
-  config: cli.File,  // the frame's capacity, and each terminal's rates and weight
+  config: cli.File,  // the capacity, any ranging window, and each terminal's rates and weight
   queues: Bool,      // read the units as arrivals, and queue those that aren't granted
   pace: Bool,        // write the frames at the real frame rate
   period: Period?,   // how long a paced frame lasts, if it isn't 125us
