@@ -3,8 +3,10 @@ import sim
 import server/scenarios { CommandResult, run_command }
 import ./config
 
+// With a ranging window, the grants depend on each core knowing its frames' numbers.
 const two_terminals = """
   capacity 100
+  ranging 40 every 3
   terminal 1 assured 30 maximum 50 weight 1
   terminal 2 assured 10 maximum 90 weight 3
   """

@@ -28,4 +28,28 @@ pub fn any_terminals(count: Int, first_id: Int) -> List<ModelTerminal> {
   })
 }
 
+// The next ranging frame is found by counting down, where the program divides.
+pub data ModelRanging { config_line: Text, window: Int, interval: Int, frames_to_go: Int }
+
+// Half of all networks have no ranging line.
+pub fn ModelRanging.any(spare: Int) -> ModelRanging {
+  if Sim.below(2) == 0 {
+    return ModelRanging { config_line: "", window: 0, interval: 1, frames_to_go: 1 }
+  }
+
+  window = sim.one_of([Sim.below(spare + 1), spare])
+  interval = sim.one_of([1, 2, 3, 4, 4_294_967_295])
+  config_line = "ranging {window} every {interval}\n"
+  ModelRanging { config_line, window, interval, frames_to_go: interval }
+}
+
+// Goes on to the next frame, and returns the units that it keeps back.
+pub fn ModelRanging.next_frame(edit self) -> Int {
+  @frames_to_go -= 1
+  if @frames_to_go > 0 { return 0 }
+
+  @frames_to_go = @interval
+  @window
+}
+
 pub fn listed(ids: [Int]) -> Text { ids.map(id => "{id}").join(",") }

@@ -1,7 +1,7 @@
 // Compares the whole output with a model that keeps each unit by itself.
 import sim
 import ./config
-import ./model { ModelTerminal, any_terminals, listed, model_grants }
+import ./model { ModelRanging, ModelTerminal, any_terminals, listed, model_grants }
 
 fn QueueReplay.output_for(edit self, line: [u8]) -> Text {
   var out = [u8('?'); queue_line.max_bytes]
@@ -23,7 +23,12 @@ data ModelQueue {
   capped: Int = 0,
 }
 
-data Model { capacity: Int, terminals: List<ModelTerminal>, queues: List<ModelQueue> }
+data Model {
+  capacity: Int,
+  ranging: ModelRanging,
+  terminals: List<ModelTerminal>,
+  queues: List<ModelQueue>,
+}
 
 fn Model.any(count: Int, first_id: Int, spare: Int) -> Model {
   terminals = any_terminals(count, first_id)
@@ -32,11 +37,16 @@ fn Model.any(count: Int, first_id: Int, spare: Int) -> Model {
     deadline: sim.one_of([0, 1, Sim.below(8), 1000]),
   })
 
-  Model { capacity: terminals.sum(t => t.assured) + spare, terminals, queues }
+  Model {
+    capacity: terminals.sum(t => t.assured) + spare,
+    ranging: ModelRanging.any(spare),
+    terminals,
+    queues,
+  }
 }
 
 fn Model.config_text(self) -> Text {
-  var text = "capacity {@capacity}\n"
+  var text = "{@ranging.config_line}capacity {@capacity}\n"
   for i, t in reverse @terminals {
     text.add("terminal {t.id} assured {t.assured} maximum {t.maximum} weight {t.weight} ")
     text.add("buffer {@queues[i].buffer} deadline {@queues[i].deadline}\n")
@@ -60,7 +70,8 @@ fn Model.line_for(edit self, frame: Int, arrivals: [Int]) -> Text {
   }
 
   requests = @queues.map(q => q.units.size)
-  grants = model_grants(@capacity, @terminals, requests)
+  shared = @capacity - @ranging.next_frame()
+  grants = model_grants(shared, @terminals, requests)
   var granted = List<Text>(), queued = List<Text>(), expired = List<Text>()
   var starved = List<Int>(), capped = List<Int>()
   for i, t in @terminals {
@@ -82,7 +93,7 @@ fn Model.line_for(edit self, frame: Int, arrivals: [Int]) -> Text {
     q.capped += Int(capped.has(t.id))
   }
 
-  "frame={frame} grants={granted.join(",")} unused={@capacity - grants.sum()} "
+  "frame={frame} grants={granted.join(",")} unused={shared - grants.sum()} "
     + "starved={listed(starved)} capped={listed(capped)} "
     + "queued={queued.join(",")} dropped={dropped.join(",")} expired={expired.join(",")}\n"
 }

@@ -1,7 +1,7 @@
 // Compares the whole output with a model that shares no code with the program.
 import sim
 import ./config
-import ./model { ModelTerminal, any_terminals, listed, model_grants }
+import ./model { ModelRanging, ModelTerminal, any_terminals, listed, model_grants }
 import ./network { Terminal }
 import ./samples
 
@@ -22,7 +22,8 @@ test "a full network agrees with the model, however long its ids are" (spare: u8
 
 fn expect_the_models_output(terminals: [ModelTerminal], spare: Int, is_general: Bool) {
   capacity = terminals.sum(t => t.assured) + spare
-  var text = "capacity {capacity}\n"
+  var ranging = ModelRanging.any(spare)
+  var text = "capacity {capacity}\n{ranging.config_line}"
   for t in reverse terminals {
     text.add("terminal {t.id} assured {t.assured} maximum {t.maximum} weight {t.weight}\n")
   }
@@ -32,7 +33,8 @@ fn expect_the_models_output(terminals: [ModelTerminal], spare: Int, is_general: 
   var all_starved = List<Int>(), all_capped = List<Int>()
   for frame in 1..=4 {
     requests = terminals.map(_ => Sim.below(20))
-    grants = model_grants(capacity, terminals, requests)
+    shared = capacity - ranging.next_frame()
+    grants = model_grants(shared, terminals, requests)
     var words = List<Text>(), granted = List<Text>(), starved = List<Int>(), capped = List<Int>()
     for i, t in terminals {
       if requests[i] > 0 {
@@ -45,7 +47,7 @@ fn expect_the_models_output(terminals: [ModelTerminal], spare: Int, is_general: 
     }
 
     expect run.output_for(words.join(" "))
-      == "frame={frame} grants={granted.join(",")} unused={capacity - grants.sum()} "
+      == "frame={frame} grants={granted.join(",")} unused={shared - grants.sum()} "
         + "starved={listed(starved)} capped={listed(capped)}\n"
     all_starved += starved
     all_capped += capped
