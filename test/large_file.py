@@ -15,7 +15,7 @@ rng = random.Random(1)
 terminals = {id: rng.choice(TIERS) for id in sorted(rng.sample(range(2000), 128))}
 
 
-def model_grants(requests):
+def model_grants(capacity, requests):
     assured = {id: min(requests.get(id, 0), tier[0]) for id, tier in terminals.items()}
     usable = {id: min(requests.get(id, 0), tier[1]) for id, tier in terminals.items()}
     grants, queue = dict(assured), []
@@ -26,7 +26,7 @@ def model_grants(requests):
 
     for id in terminals:
         join_queue(id)
-    for _ in range(CAPACITY - sum(assured.values())):
+    for _ in range(capacity - sum(assured.values())):
         if queue:
             _, id = heapq.heappop(queue)
             grants[id] += 1
@@ -37,13 +37,14 @@ def model_grants(requests):
     return grants, starved, capped
 
 
-def model_output(frames):
+def model_output(frames, window=0, ranging_frames=()):
     lines, all_starved, all_capped = [], [], []
     for number, requests in enumerate(frames, 1):
-        grants, starved, capped = model_grants(requests)
+        capacity = CAPACITY - window if number in ranging_frames else CAPACITY
+        grants, starved, capped = model_grants(capacity, requests)
         lines.append(
             f"frame={number} grants={','.join(f'{id}:{n}' for id, n in grants.items())} "
-            f"unused={CAPACITY - sum(grants.values())} "
+            f"unused={capacity - sum(grants.values())} "
             f"starved={','.join(map(str, starved))} capped={','.join(map(str, capped))}\n"
         )
         all_starved += starved
@@ -118,3 +119,17 @@ reader, writer = os.pipe()
 os.close(reader)
 run = replay(lines, stdout=writer)
 assert (run.returncode, run.stderr) == (-signal.SIGPIPE, "")
+
+# The window leaves just the assured rates. Each core has to find the ranging frames in its blocks.
+window = CAPACITY - sum(assured for assured, _, _ in terminals.values())
+with open("pon.conf", "a") as config:
+    print(f"ranging {window} every 7", file=config)
+
+expected = "".join(model_output(frames, window, range(7, len(frames) + 1, 7)))
+runs = [replay(lines, cores) for cores in [1, 2, 4, 8]]
+runs.append(replay(header + lines, lines_already_read=2))
+for options in [[], ["--pace"]]:
+    command = [os.environ["PROGRAM"], *options, "pon.conf"]
+    runs.append(subprocess.run(command, input="\n".join(lines), capture_output=True, text=True))
+for run in runs:
+    assert (run.returncode, run.stdout, run.stderr) == (0, expected, "")

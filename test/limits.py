@@ -12,10 +12,17 @@ MOST = 2**32 - 1
 IDS = range(MOST - 127, MOST + 1)
 
 
-def replay(capacity, terminals, frames):
-    """Checks the output, and returns the grants. A terminal is (assured, maximum, weight)."""
+def replay(capacity, terminals, frames, ranging=None):
+    """Checks the output, and returns the grants. A terminal is (assured, maximum, weight), and
+    ranging is (window, interval)."""
+    capacities = [capacity] * len(frames)
     with open("pon.conf", "w") as config:
         print("capacity", capacity, file=config)
+        if ranging:
+            window, interval = ranging
+            print(f"ranging {window} every {interval}", file=config)
+            for index in range(interval - 1, len(frames), interval):
+                capacities[index] -= window
         for id, (assured, maximum, weight) in zip(IDS, terminals):
             print(f"terminal {id} assured {assured} maximum {maximum} weight {weight}", file=config)
 
@@ -27,14 +34,14 @@ def replay(capacity, terminals, frames):
         [int(grant.split(":")[1]) for grant in line.split()[1].split(",")]
         for line in run.stdout.splitlines()[: len(frames)]
     ]
-    for requests, grants in zip(frames, all_grants):
-        check_frame(capacity, terminals, requests, grants)
+    for shared, requests, grants in zip(capacities, frames, all_grants):
+        check_frame(shared, terminals, requests, grants)
 
-    assert run.stdout == model_output(capacity, terminals, frames, all_grants)
+    assert run.stdout == model_output(capacities, terminals, frames, all_grants)
     return all_grants
 
 
-def model_output(capacity, terminals, frames, all_grants):
+def model_output(capacities, terminals, frames, all_grants):
     lines, times_starved, times_capped = [], Counter(), Counter()
     for number, (requests, grants) in enumerate(zip(frames, all_grants), 1):
         starved, capped = [], []
@@ -46,7 +53,7 @@ def model_output(capacity, terminals, frames, all_grants):
 
         lines.append(
             f"frame={number} grants={','.join(f'{id}:{n}' for id, n in zip(IDS, grants))} "
-            f"unused={capacity - sum(grants)} "
+            f"unused={capacities[number - 1] - sum(grants)} "
             f"starved={','.join(map(str, starved))} capped={','.join(map(str, capped))}\n"
         )
         times_starved.update(starved)
@@ -86,6 +93,10 @@ assert replay(MOST, [(0, 10**7, 1)] * 128, [[MOST] * 128]) == [[10**7] * 128]
 # One light terminal takes the whole frame, so the level is as high as it can be.
 assert replay(MOST - 1, [(0, MOST, 1)], [[MOST]]) == [[MOST - 1]]
 
+# The largest window takes all of its frames, and the longest interval leaves these ones whole.
+assert replay(MOST, [(0, MOST, 1)], [[MOST]] * 3, (MOST, 2)) == [[MOST], [0], [MOST]]
+assert replay(MOST, [(0, MOST, 1)], [[MOST]] * 3, (MOST, MOST)) == [[MOST]] * 3
+
 rng = random.Random(1)
 for weights in [range(1, 4), range(65530, 65536), range(1, 65536), [1, 65535]]:
     for capacity in [19440, MOST]:
@@ -97,3 +108,7 @@ for weights in [range(1, 4), range(65530, 65536), range(1, 65536), [1, 65535]]:
 
         frames = [[rng.randrange(capacity >> (n % 9)) for _ in IDS] for n in range(100)]
         replay(capacity, terminals, frames)
+
+        spare = capacity - sum(assured for assured, _, _ in terminals)
+        for window in [spare // 2, spare]:
+            replay(capacity, terminals, frames[:20], (window, 2))

@@ -78,10 +78,11 @@ def model_output(terminals, frames):
     return "".join(lines + [f"{line} {queue.summary()}\n" for line, queue in zip(rest, queues)])
 
 
-def check(capacity, terminals, frames):
+def check(capacity, terminals, frames, ranging_line=""):
     """Returns the output. A terminal is (assured, maximum, weight, buffer, deadline)."""
     with open("pon.conf", "w") as config:
         print("capacity", capacity, file=config)
+        print(ranging_line, file=config)
         for id, terminal in zip(IDS, terminals):
             fields = zip(["assured", "maximum", "weight", "buffer", "deadline"], terminal)
             print("terminal", id, *(f"{name} {n}" for name, n in fields), file=config)
@@ -118,3 +119,9 @@ for capacity in [19440, MOST]:
     loads = [4 * share] * 1300 + [1] * 1000 + [MOST] * 5 + [share] * 200
     output = check(capacity, terminals, [[rng.randrange(load) for _ in IDS] for load in loads])
     assert os.path.getsize("frames") > 1 << 20 and "max_wait=1000" in output
+
+# Ranging frames leave just the assured rates, which changes what waits and what's lost.
+spare = MOST - sum(terminal[0] for terminal in terminals)
+frames = [[rng.randrange(2 * share) for _ in IDS] for _ in range(300)]
+ranged = check(MOST, terminals, frames, f"ranging {spare} every 3")
+assert os.path.getsize("frames") > 1 << 19 and ranged != check(MOST, terminals, frames)
