@@ -145,6 +145,24 @@ pub spec fn keeps_the_rules(
     }
 }
 
+// Whether the grants stay out of this frame's ranging window, or if it has none, can use the whole
+// capacity. This doesn't rely on `capacity_in`, so it would catch a slip there.
+pub spec fn keeps_only_the_window_back(
+  network: Network,
+  frame_number: Int,
+  requests: Amounts,
+  grants: Amounts,
+) -> Bool {
+  granted = grants[..network.count].sum()
+  if network.ranging is some(ranging) and frame_number % ranging.interval == 0 {
+    granted + ranging.window <= network.capacity
+  } else {
+    granted == network.capacity or every slot, terminal in network.terminals() {
+      grants[slot] == min(requests[slot], terminal.maximum)
+    }
+  }
+}
+
 // Only one set of grants keeps the rules.
 pub proof fn rules_decide_the_grants(
   network: Network,

@@ -117,6 +117,11 @@ pub fn Network.terminals(self) -> [Terminal] { @slots[..@count] }
 // What the terminals share in the frame with this number.
 pub fn Network.capacity_in(self, frame_number: Int) -> Units {
   claim @can_have_frame(result)
+  claim if @ranging is some(kept) and frame_number % kept.interval == 0 {
+    result + kept.window == @capacity
+  } else {
+    result == @capacity
+  }
 
   ranging = @ranging else return @capacity
   if frame_number % ranging.interval == 0 { @capacity - ranging.window } else { @capacity }

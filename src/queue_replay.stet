@@ -68,6 +68,7 @@ pub fn QueueReplay.run_frame(edit self, report_line: [u8], edit out: [u8]) -> Si
       })
       and engine.keeps_the_rules(@network, capacity, requests, grants[..@network.count])
       and engine.shares_one_at_a_time(@network, capacity, requests, grants)
+      and engine.keeps_only_the_window_back(@network, @frames_done, requests, grants)
       and result <= queue_line.max_bytes
       and @records(requests, out[..result], old self)
   }
