@@ -44,6 +44,34 @@ It exits with 1 for a bad frame, and with 2 for a bad option, a configuration th
 that can't be read or output that can't be written. Lost output gives 2 even if there's a bad frame
 too.
 
+## Ranging
+
+The configuration may have one `ranging` line, anywhere in it, which keeps part of some frames quiet
+so that new terminals can announce themselves. `ranging 40 every 8000` keeps a *window* of 40 units
+back in frames 8000, 16000 and so on, counting idle frames. The window is from 0 to 4294967295
+units, and the interval from 1 to 4294967295 frames.
+
+    capacity 100
+    ranging 40 every 2
+    terminal 1 assured 30 maximum 50 weight 1
+    terminal 2 assured 10 maximum 90 weight 3
+
+That configuration is examples/ranging.conf. In a ranging frame the terminals share what's left by
+the usual rules, with or without `--queues`. The window's units aren't counted in `unused`.
+
+    printf '1:99 2:99\n1:99 2:99\n\n\n' | tmp/grants examples/ranging.conf
+
+    frame=1 grants=1:45,2:55 unused=0 starved=1,2 capped=
+    frame=2 grants=1:35,2:25 unused=0 starved=1,2 capped=
+    frame=3 grants=1:0,2:0 unused=100 starved= capped=
+    frame=4 grants=1:0,2:0 unused=60 starved= capped=
+    summary frames=4
+    summary terminal=1 starved=2 capped=0
+    summary terminal=2 starved=2 capped=0
+
+Assured rates are met in ranging frames too. So the configuration is refused if they and the window
+add up to more than the capacity.
+
 ## Queues
 
 With `--queues`, a report gives the units that newly arrived at a terminal, and those that aren't
@@ -82,7 +110,8 @@ if there weren't any. The mean is per unit, to two decimals, and a half rounds u
 
 On four cores of a Xeon server, one minute of busy-hour traffic from 128 terminals (480,000 frames,
 375 MB) is replayed from a file to a file in about 0.25 s and 4.3 MB. It takes 0.8 s on one core,
-and 1 s from a pipe. slow/busy_hour.py makes that load and times it.
+and 1 s from a pipe. slow/busy_hour.py makes that load and times it. A ranging window makes no
+measurable difference to the time.
 
 An unpaced file of over 256 KB is replayed on up to eight cores, or as many as `STET_CORES` allows.
 Other input goes a line at a time. There are also two versions of the per-frame code, which give the
@@ -101,8 +130,8 @@ one core, with the general code. For 128 terminals that's about 18 µs a frame i
 
 ## What's proved
 
-No frame is scheduled under a configuration whose assured rates add up to more than its capacity
-(src/network.stet).
+No frame is scheduled under a configuration whose assured rates, with any ranging window, add up to
+more than its capacity (src/network.stet).
 
 These are proved of `Replay.run_frame` in src/replay.stet, which turns a line of reports into a line
 of output in every replay without `--queues`. They hold for every network and every line, for both
@@ -112,6 +141,8 @@ the vector code and the general code, and whatever lines came before.
   request or its maximum.
 - A frame's grants never add up to more than its capacity, and they fill it unless every terminal
   has reached its request or its maximum.
+- No unit of a ranging window is granted or counted as unused. A frame whose number is a multiple of
+  the interval has the capacity less the window, and every other frame has the whole capacity.
 - The surplus is shared exactly as the one-unit-at-a-time loop in src/plain.stet shares it. No
   terminal is passed over for a unit that was due to it by weight and id.
 - A line that has been read is accepted if and only if it's made of `ID:UNITS` reports from known
@@ -144,8 +175,9 @@ The proofs stop at one line in and one line out.
 - That the input is cut into the right lines, even if some of it has been read already, and that
   each frame's line is printed once and in order.
 - That a line of over 1 MiB is refused before it can take much memory (test/long_lines.py).
-- That several cores number and write the frames as one would, and stop at the first bad frame. The
-  tests race them in a simulation, and test/large_file.py runs them on the built program.
+- That several cores number and write the frames as one would, and stop at the first bad frame. A
+  frame's number decides whether it has a ranging window. The tests race the cores in a simulation,
+  and test/large_file.py runs them on the built program, with and without a window.
 - The summary, and which reason is given for a bad frame. The whole output is compared with a
   separate model's, and test/limits.py checks it for 128 terminals and the largest numbers.
   test/queues.py does so with `--queues`, from a large file and from a pipe, paced and unpaced.
