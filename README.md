@@ -135,14 +135,16 @@ more than its capacity (src/network.stet).
 
 These are proved of `Replay.run_frame` in src/replay.stet, which turns a line of reports into a line
 of output in every replay without `--queues`. They hold for every network and every line, for both
-the vector code and the general code, and whatever lines came before.
+the vector code and the general code, and whatever lines came before. Reading the configuration,
+cutting the input into lines, printing and the summary are only tested.
 
 - Every terminal gets at least the lesser of its request and its assured rate, and no more than its
   request or its maximum.
 - A frame's grants never add up to more than its capacity, and they fill it unless every terminal
   has reached its request or its maximum.
 - No unit of a ranging window is granted or counted as unused. A frame whose number is a multiple of
-  the interval has the capacity less the window, and every other frame has the whole capacity.
+  the interval has the capacity less the window, and every other frame has the whole capacity. When
+  several cores share a file, that each frame gets the right number is only tested.
 - The surplus is shared exactly as the one-unit-at-a-time loop in src/plain.stet shares it. No
   terminal is passed over for a unit that was due to it by weight and id.
 - A line that has been read is accepted if and only if it's made of `ID:UNITS` reports from known
@@ -150,10 +152,9 @@ the vector code and the general code, and whatever lines came before.
   or nothing.
 - The line of output has just those grants, the unused units, and the terminals that are starved or
   capped as NOTES.md defines them. Each of those terminals' counts goes up by one, and no other does.
-- That line fits its buffer, along with the bytes that are written past its end. Every caller leaves
-  that much room.
-- It never allocates or frees, and always ends. It can't crash, unless a count of frames passes
-  2^63 - 1.
+- There's always room in memory for the whole line of output.
+- Turning a line of reports into its output never allocates or frees memory, and always ends. It
+  can't crash, unless a count of frames passes 2^63 - 1.
 
 With `--queues`, `QueueReplay.run_frame` in src/queue_replay.stet does that job. The same is proved
 of it, with a terminal's whole queue as its request, and so are these.
@@ -175,9 +176,9 @@ The proofs stop at one line in and one line out.
 - That the input is cut into the right lines, even if some of it has been read already, and that
   each frame's line is printed once and in order.
 - That a line of over 1 MiB is refused before it can take much memory (test/long_lines.py).
-- That several cores number and write the frames as one would, and stop at the first bad frame. A
-  frame's number decides whether it has a ranging window. The tests race the cores in a simulation,
-  and test/large_file.py runs them on the built program, with and without a window.
+- That several cores number and write the frames as one would, and stop at the first bad frame. The
+  tests race the cores in a simulation, and test/large_file.py runs them on the built program, with
+  and without a ranging window.
 - The summary, and which reason is given for a bad frame. The whole output is compared with a
   separate model's, and test/limits.py checks it for 128 terminals and the largest numbers.
   test/queues.py does so with `--queues`, from a large file and from a pipe, paced and unpaced.
