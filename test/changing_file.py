@@ -1,7 +1,9 @@
 #!/usr/bin/env python3
 # Checks what the built program, $PROGRAM, does when its recording grows or is cut short during a
 # replay. A simulated machine can't redirect standard input from a file, so this needs a real one.
+import itertools
 import os
+import random
 import subprocess
 
 with open("pon.conf", "w") as config:
@@ -10,6 +12,7 @@ with open("pon.conf", "w") as config:
     print("terminal 2 assured 10 maximum 90 weight 3", file=config)
 
 HEADER = b"header\n"
+PACED = ["--pace", "--period", "1us"]
 
 
 def replay(frames, change, header=b"", mode="rb", options=()):
@@ -68,3 +71,27 @@ frames = b"1:80 2:250\n" * 200_000
 expected = output_for(frames)
 expect_stopped(replay(frames, cut_to(0), HEADER), expected, "rotated")
 expect_whole(replay(frames, append(b"1:80 2:250\n2:2"), HEADER), expected, "added to")
+
+# However the file is opened and replayed, a summary covers just what was there at the start, and a
+# file that's cut short gives only whole frames of it. Any part of one of these lines that's a frame
+# at all has other grants than the whole line. The shorter recording is never replayed in blocks.
+rng = random.Random(1)
+ADDITIONS = [b"7", b"\n", b" 1:1\n2:2", b"nonsense\n", b"1:11\n" * 100_000]
+
+for count, options in itertools.product([20_000, 60_000], [[], ["--queues"], PACED]):
+    lines = [b"1:%d 2:%d" % (rng.randrange(10, 30), rng.randrange(10, 70)) for _ in range(count)]
+    for header, mode in itertools.product([b"", HEADER, HEADER * 30_000], ["rb", "r+b"]):
+        ending = rng.choice([b"\n", b"\r\n"])
+        frames = ending.join(lines) + rng.choice([ending, b""])
+        expected = output_for(frames, options)
+        start, end = len(header), len(header + frames)
+        line_end = start + frames.index(b"\n", len(frames) // 2) + 1
+        cuts = [rng.randint(0, start), rng.randrange(start, end), line_end, end - 1]
+
+        for name, change, check in [
+            ("left alone", lambda: None, expect_whole),
+            *[(f"given {more[:9]}", append(more), expect_whole) for more in rng.sample(ADDITIONS, 2)],
+            *[(f"cut to {size} of {end}", cut_to(size), expect_stopped) for size in cuts],
+        ]:
+            case = (name, len(header), mode, options)
+            check(replay(frames, change, header, mode, options), expected, case)
