@@ -30,6 +30,11 @@ With `--queues`, those hold with a terminal's whole queue as its request, and so
 11. No unit is granted after its deadline, or ahead of an older one in its queue.
 12. Memory doesn't grow with the replay's length.
 
+These hold with or without `--queues`.
+
+13. If a recording's file only grows or only shrinks, every frame is from a whole line of it, and any
+    summary covers exactly what was there to read at the start.
+
 ## Other rules
 - Surplus is shared in proportion to weight. Each unit goes to the terminal with the highest
   weight / (surplus units it has in this frame + 1), and a tie goes to the lowest id.
@@ -59,7 +64,6 @@ With `--queues`, those hold with a terminal's whole queue as its request, and so
 - A frame is bad if its line is too long, or if a report is malformed, names an unknown terminal, or
   is a terminal's second. The run stops there. Earlier frames have been printed, and there's no
   summary.
-- A file is replayed up to the size that it had at the start, even if it's still growing.
 - A period is a whole number of microseconds.
 - A paced frame is due a whole number of periods after the first, and is never written early. If
   input or output stalls, the overdue frames follow at once, and none is dropped.

@@ -44,6 +44,22 @@ It exits with 1 for a bad frame, and with 2 for a bad option, a configuration th
 that can't be read or output that can't be written. Lost output gives 2 even if there's a bad frame
 too.
 
+## A recording that changes
+
+A file is replayed up to the size that it had at the start, even if it's still growing. If it's cut
+short before it has all been read, the replay ends with exit 2 and no summary, and every frame until
+then is from a whole line. A file that's overwritten, or is cut and then grows back past the place
+being read, can give a mix of the old and the new.
+
+That also holds if a script has read a header first, or the file is opened with `<>`. The program
+then needs /dev/stdin for the file's size, and Linux's /proc/self/fdinfo/0 for how much has been
+read, so there are two limits.
+
+- Without /proc/self/fdinfo/0, or if the file was empty, the place to stop can't be known. A file
+  that grows then ends with exit 2 and no summary too, before any added frame.
+- Where /dev/stdin can't be looked up, as on Linux with no /proc, such a file can't be told from a
+  pipe. It's read to its end, and no change is noticed.
+
 ## Ranging
 
 The configuration may have one `ranging` line, anywhere in it, which keeps part of some frames quiet
@@ -175,6 +191,9 @@ The proofs stop at one line in and one line out.
 - That the configuration's text is read as the right numbers.
 - That the input is cut into the right lines, even if some of it has been read already, and that
   each frame's line is printed once and in order.
+- What happens to a recording that grows or is cut short. test/changing_file.py changes one under the
+  built program, with and without a header, `<>`, `--queues` and `--pace`. A system without
+  /proc/self/fdinfo/0 is only simulated.
 - That a line of over 1 MiB is refused before it can take much memory (test/long_lines.py).
 - That several cores number and write the frames as one would, and stop at the first bad frame. The
   tests race the cores in a simulation, and test/large_file.py runs them on the built program, with

@@ -12,6 +12,7 @@ import ./network { Network }
 import ./pacer { Pacer, Period }
 import ./queue_line
 import ./queue_replay { QueueReplay }
+import ./recording
 import ./replay { BadFrame, Replay }
 import ./reports
 
@@ -68,8 +69,7 @@ fn replay_input(network: Network, has_queues: Bool, period: Period?) {
 fn replay_lines(take run: Run, period: Period?) {
   var pacing = period.map(time => Pacer(time)), out = [u8(0); queue_line.max_bytes]
   io.with_stdout(print => {
-    // A Reader reuses its buffer, where io.each_stdin_line would allocate for each read.
-    io.stdin().each_line(reports.max_line_bytes, line => {
+    recording.each_line(reports.max_line_bytes, line => {
       size = run.run_frame(line, edit out)
       if edit pacing is some(paced) { paced.wait() }
       print(out[..size])
