@@ -421,3 +421,39 @@ test "the message for a bad or second ranging line says ranging" with scenarios 
 
   expect_refused("capacity 10\n{lines}", message)
 }
+
+const hidden_line = "a carriage return in a comment would hide the text after it"
+
+test "a comment can't hide a line behind a carriage return" with scenarios {
+  (configuration, line_number) = each(
+    ("capacity 100 # units\rranging 40 every 1\n", 1),
+    ("# busy hour\rcapacity 100\rterminal 1 assured 30 maximum 50 weight 1\r", 1),
+    (
+      "# busy hour\r\ncapacity 100\r\nterminal 1 assured 60 maximum 100 weight 1 # video\r"
+        + "terminal 2 assured 60 maximum 100 weight 1\r\n",
+      3,
+    ),
+  )
+
+  expect_refused(configuration, "line {line_number}: {hidden_line}")
+}
+
+test "a carriage return that hides nothing is a space" with scenarios {
+  configuration = "capacity\r100 # units\r\r\nranging 40 every 2\r# quiet\r \t\n"
+    + "terminal 1 assured 30 maximum 50 weight 1 # video\r\n"
+    + "terminal 2 assured 10 maximum 90 weight 3 # data\r"
+
+  expected = """
+    frame=1 grants=1:45,2:55 unused=0 starved=1,2 capped=
+    frame=2 grants=1:35,2:25 unused=0 starved=1,2 capped=
+    summary frames=2
+    summary terminal=1 starved=2 capped=0
+    summary terminal=2 starved=2 capped=0
+
+    """
+
+  with_config(configuration, () => {
+    expect run_command("pon.conf", input: "1:99 2:99\n1:99 2:99\n")
+      == CommandResult { stdout: expected }
+  })
+}
