@@ -98,3 +98,52 @@ expect parse("") fails :no_capacity
 expect parse("capacity 1\nterminal 1 assured 2 maximum 2 weight 1") fails :refused(
   :overbooked(2, 1)
 )
+
+type Comment = no_comment | empty | worded
+
+table Break | text: Str {
+  lf        | "\n"
+  cr_lf     | "\r\n"
+  cr        | "\r"
+  cr_cr     | "\r\r"
+  cr_tab    | "\r\t"
+}
+
+type ShownLines = List<(Comment, Break)> where it.size <= 5
+
+test "every line that an editor shows counts, or the configuration is refused" (lines: ShownLines) {
+  var text = "capacity 10\n"
+  for id, (comment, ending) in lines {
+    text.add("terminal {id} assured 1 maximum 2 weight 1")
+    text.add(["", "#", " # video"][Int(comment)] + ending.text)
+  }
+
+  parsed = parse(text) catch _ {
+    expect lines.any(((_, ending)) => not ending.text.ends_with("\n"))
+    return
+  }
+
+  expect parsed.count == lines.size
+}
+
+fn has_text_after_a_cr(comment: Str) -> Bool {
+  for later in 0..comment.size {
+    if comment[..later].has('\r') and not " \t\r".has(comment[later]) { return true }
+  }
+
+  false
+}
+
+test "a comment is refused just if a CR in it is followed by more than spaces, tabs and CRs" {
+  var comment = ""
+  for _ in 0..each(0..=3) { comment.add(each("\r", " ", "\t", "\u{c}", "#", "x")) }
+
+  // The comment is on line 2, since the lone CRs before it don't count.
+  text = "\rcapacity\r10\r\n\r#{comment}{each("", "\n", "\r\n", "\n\r\n")}"
+  parsed = parse(text) catch e {
+    expect has_text_after_a_cr(comment) and "{e}".starts_with("line 2: a carriage return")
+    return
+  }
+
+  expect not has_text_after_a_cr(comment) and parsed == parse("capacity 10")
+}
