@@ -18,6 +18,7 @@ table Problem     | message: Str {
   above_maximum   | "the assured rate is above the maximum"
   second_capacity | "the capacity was already given"
   second_ranging  | "the ranging window was already given"
+  hidden_text     | "a carriage return in a comment would hide the text after it"
 }
 
 pub type Invalid = bad_line(number: Int, Problem) | no_capacity | refused(network.Refusal)
@@ -53,7 +54,9 @@ pub fn parse(text: Str) -> Network fails Invalid {
 }
 
 fn parse_line(line: Str) -> Line fails Problem {
-  (content, _) = line.cut('#')
+  (content, comment) = line.cut('#')
+  if hides_text(comment else "") { fail Problem.hidden_text }
+
   words = content.words().list()
   match words {
     [] => :blank
@@ -64,6 +67,12 @@ fn parse_line(line: Str) -> Line fails Problem {
       :terminal(with_queue_limits(parse_terminal(id, assured, maximum, weight), words[8..]))
     else => fail Problem.unknown_line
   }
+}
+
+// An editor may show what follows a lone CR as a line of its own, though the comment goes on.
+fn hides_text(comment: [u8]) -> Bool {
+  (_, some(rest)) = comment.cut('\r') else return false
+  rest.any(byte => byte is not ' ' | '\t' | '\r')
 }
 
 fn parse_terminal(id: Str, assured: Str, maximum: Str, weight: Str) -> Terminal fails Problem {
