@@ -47,6 +47,7 @@ These hold with or without `--queues`.
 - A terminal with no `deadline` has one of 1000 frames, so no unit waits for ever.
 - A configuration is also refused if it lists an id twice, has no capacity or two, or gives a
   terminal an assured rate above its maximum. It may have no terminals.
+- The message for a configuration that's too long, from a file or a pipe, has "1048576".
 - A terminal's fields come in the order shown, and all but `buffer` and `deadline` are required.
   Those two are checked even without `--queues`, and the message for a bad value names its field.
 - A configuration may have one `ranging` line, anywhere. Its window is from 0 to 4294967295 units,

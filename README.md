@@ -9,8 +9,8 @@ rate, and the rest of the frame is shared in proportion to weight. NOTES.md says
     stet build -o tmp/grants
     tmp/grants examples/pon.conf < examples/frames.txt
 
-The configuration has a capacity and up to 128 terminals. Ids, rates and requests are whole numbers
-from 0 to 4294967295, and weights are from 1 to 65535.
+The configuration has a capacity and up to 128 terminals, in up to 1048576 bytes. Ids, rates and
+requests are whole numbers from 0 to 4294967295, and weights are from 1 to 65535.
 
     # The capacity and the rates are in grant units per frame.
     capacity 100
@@ -197,7 +197,8 @@ The proofs stop at one line in and one line out.
 - What happens to a recording that grows or is cut short. test/changing_file.py changes one under the
   built program, with and without a header, `<>`, `--queues` and `--pace`. A system without
   /proc/self/fdinfo/0 is only simulated.
-- That a line of over 1 MiB is refused before it can take much memory (test/long_lines.py).
+- That a line or a configuration of over 1 MiB is refused before it can take much memory
+  (test/long_lines.py and test/long_config.py).
 - That several cores number and write the frames as one would, and stop at the first bad frame. The
   tests race the cores in a simulation, and test/large_file.py runs them on the built program, with
   and without a ranging window.

@@ -7,6 +7,9 @@
 import ./bids { Units, Weight }
 import ./network { Interval, Network, Ranging, Terminal, Wait }
 
+// The file is held in memory whole, so the code that reads it stops at this length.
+pub const max_bytes = 1024 * 1024
+
 table Problem     | message: Str {
   unknown_line    | "expected `capacity N`, `ranging N every N` or `terminal ID assured N maximum N weight N [buffer N] [deadline N]`"
   bad_number      | "an id, a capacity or a rate has to be a whole number from 0 to 4294967295"
