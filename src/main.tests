@@ -9,7 +9,7 @@ const three_terminals = """
   terminal 2 assured 10 maximum 90 weight 3
   """
 
-fn with_config(text: Str, scene: fn()) {
+fn with_config(text: [u8], scene: fn()) {
   scenarios.run(main, autostart: false, files: [("pon.conf", text)], scene)
 }
 
@@ -376,7 +376,7 @@ test "an empty ranging window changes nothing" with scenarios {
   })
 }
 
-fn expect_refused(configuration: Str, message: Str) {
+fn expect_refused(configuration: [u8], message: Str) {
   with_config(configuration, () => {
     expect run_command(each("pon.conf", "--queues pon.conf"), input: "1:5\n")
       == CommandResult { exit_code: 2, stderr: "grants: pon.conf: {message}\n" }
@@ -456,4 +456,37 @@ test "a carriage return that hides nothing is a space" with scenarios {
     expect run_command("pon.conf", input: "1:99 2:99\n1:99 2:99\n")
       == CommandResult { stdout: expected }
   })
+}
+
+const latin_1_micro: [u8; 1] = [0xb5]
+
+test "a comment may be in UTF-8 or in Latin-1" with scenarios {
+  (start, micro) = each(("\u{feff}", "µ".bytes), ("", latin_1_micro[..]))
+  network = """
+    capacity 100
+    terminal 1 assured 30 maximum 50 weight 1
+    terminal 2 assured 10 maximum 90 weight 3
+    """
+
+  expected = """
+    frame=1 grants=1:45,2:55 unused=0 starved=1,2 capped=
+    frame=2 grants=1:0,2:0 unused=100 starved= capped=
+    frame=3 grants=1:0,2:25 unused=75 starved= capped=
+    summary frames=3
+    summary terminal=1 starved=1 capped=0
+    summary terminal=2 starved=1 capped=0
+
+    """
+
+  with_config(concat(["{start}# A frame lasts 125 ", micro, "s\n{network}\n"]), () => {
+    expect run_command("--pace pon.conf", input: "1:80 2:250\r\n\n2:25")
+      == CommandResult { stdout: expected }
+  })
+}
+
+test "outside a comment, the message for what isn't UTF-8 gives its line" with scenarios {
+  expect_refused(
+    concat(["# 125 ", latin_1_micro, "s\ncapacity 100 ", latin_1_micro, "\n"]),
+    "line 2: only a comment may have bytes that aren't UTF-8",
+  )
 }
