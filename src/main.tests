@@ -1,4 +1,5 @@
 // These tests run the real main on a simulated machine.
+import sim
 import tasks
 import server/scenarios { CommandResult, run_command, start_command }
 
@@ -488,5 +489,43 @@ test "outside a comment, the message for what isn't UTF-8 gives its line" with s
   expect_refused(
     concat(["# 125 ", latin_1_micro, "s\ncapacity 100 ", latin_1_micro, "\n"]),
     "line 2: only a comment may have bytes that aren't UTF-8",
+  )
+}
+
+// Each of these lines affects the output for the frame `1:99`.
+const config_lines: List<Text> = [
+  "capacity 100",
+  "ranging 40 every 1",
+  "terminal 1 assured 30 maximum 50 weight 1",
+]
+
+// Returns those lines, with `bytes` put into one of them at `column`.
+fn config_with(bytes: [u8], index: Size, column: Size) -> List<u8> {
+  var lines = config_lines.map(line => concat([line, "\n"]))
+  lines[index] = concat([lines[index][..column], bytes, lines[index][column..]])
+  lines.join([])
+}
+
+test "whatever bytes a comment holds, the output is the same" (drawn: List<u8>) with scenarios {
+  comment = drawn.filter(byte => byte is not '\n' | '\r')
+  index = Sim.below(config_lines.size)
+  expected = """
+    frame=1 grants=1:50 unused=10 starved= capped=1
+    summary frames=1
+    summary terminal=1 starved=0 capped=1
+
+    """
+
+  with_config(config_with(concat(["#", comment]), index, config_lines[index].size), () => {
+    expect run_command("pon.conf", input: "1:99\n") == CommandResult { stdout: expected }
+  })
+}
+
+test "a stray byte is refused by its line, anywhere outside a comment" (_run: u8) with scenarios {
+  index = Sim.below(config_lines.size)
+  column = Sim.below(config_lines[index].size + 1)
+  expect_refused(
+    config_with([u8(0x80 + Sim.below(0x80))], index, column),
+    "line {index + 1}: only a comment may have bytes that aren't UTF-8",
   )
 }
