@@ -58,7 +58,8 @@ These hold with or without `--queues`.
 - `#` starts a comment in the configuration, but not in the frames, so a frame's number is always
   its line number.
 - Outside a comment, a lone CR in the configuration is a space. Only LFs count toward a line's number.
-  The message for a CR that would hide text has "carriage return" and that number.
+- The message for a CR that would hide text has "carriage return", and the one for bytes that aren't
+  UTF-8 has "UTF-8". Both give the line's number. If several lines are bad, the first is reported.
 - Only LF or CR LF ends a line of reports, and a lone CR is a space. A last line needs no ending.
 - If the start of standard input has already been read, as by a script that skips a header, the
   replay takes only the rest, a line at a time. The first line of that is frame 1, and ranging

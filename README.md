@@ -18,8 +18,9 @@ requests are whole numbers from 0 to 4294967295, and weights are from 1 to 65535
     terminal 2 assured 10 maximum 90 weight 3
     terminal 7 assured 0 maximum 100 weight 1
 
-A comment runs from `#` to the next LF. An editor may show a lone CR as the end of a line, so the
-configuration is refused if a CR in a comment is followed by anything but spaces, tabs and CRs.
+A comment runs from `#` to the next LF, and needn't be UTF-8, as the rest must. An editor may show a
+lone CR as the end of a line, so the configuration is refused if a CR in a comment is followed by
+anything but spaces, tabs and CRs.
 
 Each line of standard input is one frame of `ID:UNITS` reports. A terminal that doesn't report
 requests nothing, so an empty line is an idle frame. A line can have up to 1 MiB, with its ending.
@@ -191,7 +192,8 @@ of it, with a terminal's whole queue as its request, and so are these.
 
 The proofs stop at one line in and one line out.
 
-- That the configuration's text is read as the right numbers, and that no comment hides a line.
+- That the configuration's text is read as the right numbers, whatever bytes its comments hold, and
+  that no comment hides a line.
 - That the input is cut into the right lines, even if some of it has been read already, and that
   each frame's line is printed once and in order.
 - What happens to a recording that grows or is cut short. test/changing_file.py changes one under the

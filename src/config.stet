@@ -1,4 +1,4 @@
-// Reads a configuration file, in which # starts a comment:
+// Reads a configuration file, in which # starts a comment that may hold any bytes:
 //
 //     capacity 1000
 //     ranging 40 every 8000
@@ -21,6 +21,7 @@ table Problem     | message: Str {
   above_maximum   | "the assured rate is above the maximum"
   second_capacity | "the capacity was already given"
   second_ranging  | "the ranging window was already given"
+  not_utf8        | "only a comment may have bytes that aren't UTF-8"
   hidden_text     | "a carriage return in a comment would hide the text after it"
 }
 
@@ -38,9 +39,9 @@ Invalid is Shown {
 
 type Line = blank | capacity(Units) | ranging(Ranging) | terminal(Terminal)
 
-pub fn parse(text: Str) -> Network fails Invalid {
+pub fn parse(contents: [u8]) -> Network fails Invalid {
   var capacity: Units? = none, ranging: Ranging? = none, terminals = List<Terminal>()
-  for index, line in text.trim_prefix("\u{feff}").lines() {
+  for index, line in without_byte_order_marks(contents).split('\n') {
     parsed = parse_line(line) catch problem { fail Invalid.bad_line(index + 1, problem) }
     match parsed {
       :blank => {}
@@ -56,11 +57,17 @@ pub fn parse(text: Str) -> Network fails Invalid {
   Network(units, terminals, ranging) catch refusal { fail Invalid.refused(refusal) }
 }
 
-fn parse_line(line: Str) -> Line fails Problem {
-  (content, comment) = line.cut('#')
-  if hides_text(comment else "") { fail Problem.hidden_text }
+// There are two if a tool has added its own to a file that had one.
+fn without_byte_order_marks(contents: [u8]) -> [u8] {
+  contents.strip_prefix("\u{feff}\u{feff}") else contents.strip_prefix("\u{feff}") else contents
+}
 
-  words = content.words().list()
+fn parse_line(line: [u8]) -> Line fails Problem {
+  (content, comment) = line.cut('#')
+  if hides_text(comment else []) { fail Problem.hidden_text }
+
+  text = content.utf8() else fail Problem.not_utf8
+  words = text.words().list()
   match words {
     [] => :blank
     ["capacity", units] => :capacity(parse_number(units))

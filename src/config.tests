@@ -93,6 +93,8 @@ test problem_in_ranging {
 
 expect parse("ranging 0 every 1\ncapacity 1\nranging 0 every 1") fails :bad_line(3, :second_ranging)
 
+expect parse("\u{feff}\u{feff}capacity 1") == parse("capacity 1")
+
 expect parse("") fails :no_capacity
 
 expect parse("capacity 1\nterminal 1 assured 2 maximum 2 weight 1") fails :refused(

@@ -95,12 +95,12 @@ fn report_error(exit_code: u8, message: Str) -> u8 {
 fn main() -> u8 {
   options = cli.read<Options>("grants") catch e { return cli.report(e) }
   path = options.config.path()
-  text = io.read_text(path, config.max_bytes) catch e {
+  contents = io.read(path, config.max_bytes) catch e {
     if e.reason is not :too_large { return report_error(2, e.unquoted()) }
     return report_error(2, "{path}: a configuration may have up to {config.max_bytes} bytes")
   }
 
-  configured = config.parse(text) catch e { return report_error(2, "{path}: {e}") }
+  configured = config.parse(contents) catch e { return report_error(2, "{path}: {e}") }
 
   period: Period? = if options.pace { options.period else default_period } else { none }
   replay_input(configured, options.queues, period) catch e {
