@@ -13,6 +13,7 @@ with open("pon.conf", "w") as config:
 
 HEADER = b"header\n"
 PACED = ["--pace", "--period", "1us"]
+CHANGED = b"grants: standard input: the recording changed during the replay\n"
 
 
 def replay(frames, change, header=b"", mode="rb", options=()):
@@ -71,6 +72,10 @@ frames = b"1:80 2:250\n" * 200_000
 expected = output_for(frames)
 expect_stopped(replay(frames, cut_to(0), HEADER), expected, "rotated")
 expect_whole(replay(frames, append(b"1:80 2:250\n2:2"), HEADER), expected, "added to")
+
+# With no header, the rotation is noticed too, and the message says what happened.
+code, _, message = replay(frames, cut_to(0))
+assert (code, message) == (2, CHANGED), (code, message)
 
 # However the file is opened and replayed, a summary covers just what was there at the start, and a
 # file that's cut short gives only whole frames of it. Any part of one of these lines that's a frame
