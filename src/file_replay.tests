@@ -126,7 +126,7 @@ test "a file that shrinks is an error, after the frames that were read" with sce
     () => replay_by_blocks(small_plan(2, 4), missing_bytes: 6),
     () => {
       result = run_command("")
-      expect result.exit_code == 2
+      expect result.exit_code == 2 and result.stderr.contains("changed")
       expect result.stdout == "frame=1 grants=1:5,2:0 unused=95 starved= capped=\n"
     },
   )

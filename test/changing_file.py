@@ -57,8 +57,9 @@ def output_for(frames, options=()):
 
 
 def expect_stopped(result, whole_output, case):
-    code, output, _ = result
+    code, output, message = result
     assert code == 2 and b"summary" not in output, (case, code, output[-200:])
+    assert message == CHANGED, (case, message)
     assert output.endswith(b"\n") and whole_output.startswith(output), (case, output[-200:])
 
 
