@@ -68,6 +68,8 @@ These hold with or without `--queues`.
 - A frame is bad if its line is too long, or if a report is malformed, names an unknown terminal, or
   is a terminal's second. The run stops there. Earlier frames have been printed, and there's no
   summary.
+- Whenever a replay stops because its file shrank or grew, the message says that the recording
+  "changed" during the replay.
 - A period is a whole number of microseconds.
 - A paced frame is due a whole number of periods after the first, and is never written early. If
   input or output stalls, the overdue frames follow at once, and none is dropped.

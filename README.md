@@ -51,9 +51,9 @@ too.
 ## A recording that changes
 
 A file is replayed up to the size that it had at the start, even if it's still growing. If it's cut
-short before it has all been read, the replay ends with exit 2 and no summary, and every frame until
-then is from a whole line. A file that's overwritten, or is cut and then grows back past the place
-being read, can give a mix of the old and the new.
+short before it has all been read, the replay ends with exit 2 and no summary, and says that the
+recording changed. Every frame until then is from a whole line. A file that's overwritten, or is cut
+and then grows back past the place being read, can give a mix of the old and the new.
 
 That also holds if a script has read a header first, or the file is opened with `<>`. The program
 then needs /dev/stdin for the file's size, and Linux's /proc/self/fdinfo/0 for how much has been

@@ -149,7 +149,7 @@ fn Worker.replay_block(edit self, file: io.File, file_size: Size, block: Size) {
   size = min(@plan.block_bytes, file_size - at)
   is_last = at + size == file_size
   {
-    if file.read_at(at, edit @buffer[@input_start..][..size]) < size { fail file.error(:busy) }
+    if file.read_at(at, edit @buffer[@input_start..][..size]) < size { fail file.error(:changed) }
     @run_frames(block, size, is_last)
   } catch e {
     // A failure waits for its turn and keeps it, so the earliest in the file is the one reported.

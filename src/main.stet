@@ -108,6 +108,8 @@ fn main() -> u8 {
     flush_output() catch lost { return report_error(2, lost.unquoted()) }
     return match e {
       BadFrame(bad) => report_error(1, "frame {bad.number}: {bad.report}")
+      io.Error { reason: :changed, .. } =>
+        report_error(2, "standard input: the recording changed during the replay")
       io.Error(error) => report_error(2, error.unquoted())
     }
   }

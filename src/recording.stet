@@ -3,14 +3,24 @@
 import io
 import system { Stdin }
 
+// A Reader reuses its buffer, where io.each_stdin_line would allocate for each read.
 pub fn each_line<E>(max_line_bytes: Size, handle: fn([u8]) fails E | io.Error) {
-  // A Reader reuses its buffer, where io.each_stdin_line would allocate for each read. It keeps to
-  // a file's size by itself, unless some has been read already or it's open for writing too.
-  input = io.stdin()
-  if input.size() is none and file_size() is some(size) {
-    with Stdin = RestOfFile(size) { input.each_line(max_line_bytes, handle) }
+  if io.open_stdin() is some(file) {
+    each_line_of(file, max_line_bytes, handle)
+  } else if file_size() is some(size) {
+    // Some has been read already, or it's open for writing too, so a Reader takes it for a pipe.
+    with Stdin = RestOfFile(size) { io.stdin().each_line(max_line_bytes, handle) }
   } else {
-    input.each_line(max_line_bytes, handle)
+    io.stdin().each_line(max_line_bytes, handle)
+  }
+}
+
+fn each_line_of<E>(file: io.File, max_line_bytes: Size, handle: fn([u8]) fails E | io.Error) {
+  starting_size = file.size()
+  file.reader().each_line(max_line_bytes, handle) catch io.Error(error) {
+    // A Reader says `busy` for a file that ends early, as well as for one that's really busy.
+    if error.reason is :busy and file.size() < starting_size { fail file.error(:changed) }
+    fail error
   }
 }
 

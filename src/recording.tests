@@ -1,5 +1,5 @@
-// Reads a file whose header has been skipped. test/changing_file.py does so on the real system,
-// which always tells the position, and these tests also try one that doesn't.
+// Most of these read a file whose header has been skipped. test/changing_file.py does so on the
+// real system, which always tells the position, and these also try one that doesn't.
 import file_details
 import system { FakeDisk, FakeStdin }
 
@@ -75,4 +75,17 @@ test "a file that always has a size of 0 is read to its end" {
   redirect(tells_position: true)
   Fs.files["frames"] = []
   expect lines_read(() => {}) == (recorded, none)
+}
+
+test "a file that's cut short has changed, but one that's really busy hasn't" {
+  Fs.files["frames"] = copy recorded_text.bytes
+  expect each_line_of(
+    io.open("frames"),
+    100,
+    _ => io.open_to_write("frames").resize(0),
+  ) fails io.Error { reason: :changed, .. }
+
+  Fs.files["frames"] = copy recorded_text.bytes
+  Disk.read_at_yielding.answer_next(:failed(:busy))
+  expect each_line_of(io.open("frames"), 100, _ => {}) fails io.Error { reason: :busy, .. }
 }
