@@ -1,15 +1,11 @@
 # Notes
 
 ## Open questions about the spec
-- What if a ranging window fits in the capacity, but leaves less than the assured rates add up to?
-  The ticket only refuses a window that's larger than the capacity. But a busy ranging frame would
-  then have to break an assured rate (rule 2) or grant some of the window (rule 8). Such a
-  configuration is refused, with exit 2, even if the recording would never have asked for that much.
-  If the live head end runs with one, the owner has to say which of those rules gives way.
+None.
 
 ## Rules that must always hold
 1. A configuration whose assured rates, with any ranging window, add up to more than the capacity is
-   refused before the first frame.
+   refused before the first frame, even if no ranging frame would come.
 2. Every terminal gets the lesser of its request and its assured rate, whatever the others ask for.
 3. No terminal is granted more than it asked for, or more than its maximum.
 4. The grants in a frame never add up to more than its capacity, and no unit is left unused while a

@@ -400,6 +400,35 @@ test "a ranging window that would take from the assured rates is refused" with s
   )
 }
 
+const forty_assured = """
+  capacity 100
+  terminal 1 assured 30 maximum 50 weight 1
+  terminal 2 assured 10 maximum 90 weight 3
+  """
+
+test "a ranging window may leave just the assured rates" with scenarios {
+  expected = """
+    frame=1 grants=1:45,2:55 unused=0 starved=1,2 capped=
+    frame=2 grants=1:30,2:10 unused=0 starved=1,2 capped=
+    summary frames=2
+    summary terminal=1 starved=2 capped=0
+    summary terminal=2 starved=2 capped=0
+
+    """
+
+  with_config("{forty_assured}\nranging 60 every 2", () => {
+    expect run_command("pon.conf", input: "1:99 2:99\n1:99 2:99\n")
+      == CommandResult { stdout: expected }
+  })
+}
+
+test "one that leaves less is refused, even if no ranging frame would come" with scenarios {
+  expect_refused(
+    "{forty_assured}\nranging 61 every 2",
+    "the assured rates add up to 40, but a ranging frame only has 39 to grant",
+  )
+}
+
 test "the message for a bad or second ranging line says ranging" with scenarios {
   (lines, message) = each(
     (
@@ -463,12 +492,6 @@ const latin_1_micro: [u8; 1] = [0xb5]
 
 test "a comment may be in UTF-8 or in Latin-1" with scenarios {
   (start, micro) = each(("\u{feff}", "µ".bytes), ("", latin_1_micro[..]))
-  network = """
-    capacity 100
-    terminal 1 assured 30 maximum 50 weight 1
-    terminal 2 assured 10 maximum 90 weight 3
-    """
-
   expected = """
     frame=1 grants=1:45,2:55 unused=0 starved=1,2 capped=
     frame=2 grants=1:0,2:0 unused=100 starved= capped=
@@ -479,7 +502,7 @@ test "a comment may be in UTF-8 or in Latin-1" with scenarios {
 
     """
 
-  with_config(concat(["{start}# A frame lasts 125 ", micro, "s\n{network}\n"]), () => {
+  with_config(concat(["{start}# A frame lasts 125 ", micro, "s\n{forty_assured}\n"]), () => {
     expect run_command("--pace pon.conf", input: "1:80 2:250\r\n\n2:25")
       == CommandResult { stdout: expected }
   })
