@@ -209,8 +209,8 @@ The proofs stop at one line in and one line out.
   test/queues.py does so with `--queues`, from a large file and from a pipe, paced and unpaced.
 - The exit codes, including when output is lost partway (test/lost_output.py).
 - That reading and writing use the heap no more for a long replay than for a short one, from a pipe,
-  paced, in blocks or with queues. test/heap.py counts the program's calls, and not those that
-  Stet's runtime makes for itself. It's skipped if Valgrind isn't installed.
+  paced, in blocks, after a header or with queues. test/heap.py counts the program's calls, and not
+  those that Stet's runtime makes for itself. It's skipped if Valgrind isn't installed.
 - That ordinary networks and lines do get the vector code.
 - Pacing, and that both versions and `--queues` keep up with 8,000 frames a second
   (test/frame_rate.sh).

@@ -65,10 +65,11 @@ def heap_calls(process):
         return sum(map(int, HEAP_CALL.findall(profile.read())))
 
 
-def from_file(count, **how):
+def from_file(count, header="", **how):
     with open("frames", "w") as file:
-        file.writelines(frames(count))
-    with open("frames") as file:
+        file.writelines([header, *frames(count)])
+    with open("frames", "rb", buffering=0) as file:
+        file.read(len(header))
         return heap_calls(start(file, **how))
 
 
@@ -104,4 +105,5 @@ check("a full pipe", from_full_pipe, 20, 200)
 check("paced", lambda count: from_file(count, options=["--pace", "--period", "30ms"]), 10, 60)
 check("blocks on one core", from_file, 64, 512)
 check("blocks on two cores", lambda count: from_file(count, cores=2), 64, 512)
+check("after a header", lambda count: from_file(count, header="header\n"), 20, 200)
 check("queues from a file", lambda count: from_file(count, options=["--queues"]), 200, 1200)
