@@ -26,10 +26,11 @@ With `--queues`, those hold with a terminal's whole queue as its request, and so
 11. No unit is granted after its deadline, or ahead of an older one in its queue.
 12. Memory doesn't grow with the replay's length.
 
-These hold with or without `--queues`.
+This holds with or without `--queues`.
 
-13. If a recording's file only grows or only shrinks, every frame is from a whole line of it, and any
-    summary covers exactly what was there to read at the start.
+13. If a recording's file only grows or only shrinks, every frame is from a whole line of it, and
+    any summary covers exactly what was there to read at the start. README.md says what that needs
+    of the system.
 
 ## Other rules
 - Surplus is shared in proportion to weight. Each unit goes to the terminal with the highest
@@ -53,7 +54,7 @@ These hold with or without `--queues`.
   is starved. With `--queues`, units arrive, wait and expire in a ranging frame as in any other.
 - `#` starts a comment in the configuration, but not in the frames, so a frame's number is always
   its line number.
-- Outside a comment, a lone CR in the configuration is a space. Only LFs count toward a line's number.
+- Outside a comment, a lone CR in the configuration is a space. Only LFs count toward line numbers.
 - The message for a CR that would hide text has "carriage return", and the one for bytes that aren't
   UTF-8 has "UTF-8". Both give the line's number. If several lines are bad, the first is reported.
 - Only LF or CR LF ends a line of reports, and a lone CR is a space. A last line needs no ending.

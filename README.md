@@ -52,8 +52,7 @@ too.
 
 A file is replayed up to the size that it had at the start, even if it's still growing. If it's cut
 short before it has all been read, the replay ends with exit 2 and no summary, and says that the
-recording changed. Every frame until then is from a whole line. A file that's overwritten, or is cut
-and then grows back past the place being read, can give a mix of the old and the new.
+recording changed. Every frame until then is from a whole line.
 
 That also holds if a script has read a header first, or the file is opened with `<>`. The program
 then needs /dev/stdin for the file's size, and Linux's /proc/self/fdinfo/0 for how much has been
@@ -63,6 +62,9 @@ read, so there are two limits.
   that grows then ends with exit 2 and no summary too, before any added frame.
 - Where /dev/stdin can't be looked up, as on Linux with no /proc, such a file can't be told from a
   pipe. It's read to its end, and no change is noticed.
+
+However it's opened, a file that's overwritten, or is cut and then grows back past the place being
+read, can give a mix of the old and the new.
 
 ## Ranging
 
@@ -196,8 +198,8 @@ The proofs stop at one line in and one line out.
   that no comment hides a line.
 - That the input is cut into the right lines, even if some of it has been read already, and that
   each frame's line is printed once and in order.
-- What happens to a recording that grows or is cut short. test/changing_file.py changes one under the
-  built program, with and without a header, `<>`, `--queues` and `--pace`. A system without
+- What happens to a recording that grows or is cut short. test/changing_file.py changes one under
+  the built program, with and without a header, `<>`, `--queues` and `--pace`. A system without
   /proc/self/fdinfo/0 is only simulated.
 - That a line or a configuration of over 1 MiB is refused before it can take much memory
   (test/long_lines.py and test/long_config.py).

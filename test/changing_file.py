@@ -93,10 +93,11 @@ for count, options in itertools.product([20_000, 60_000], [[], ["--queues"], PAC
         start, end = len(header), len(header + frames)
         line_end = start + frames.index(b"\n", len(frames) // 2) + 1
         cuts = [rng.randint(0, start), rng.randrange(start, end), line_end, end - 1]
+        additions = rng.sample(ADDITIONS, 2)
 
         for name, change, check in [
             ("left alone", lambda: None, expect_whole),
-            *[(f"given {more[:9]}", append(more), expect_whole) for more in rng.sample(ADDITIONS, 2)],
+            *[(f"given {more[:9]}", append(more), expect_whole) for more in additions],
             *[(f"cut to {size} of {end}", cut_to(size), expect_stopped) for size in cuts],
         ]:
             case = (name, len(header), mode, options)
