@@ -91,6 +91,22 @@ test problem_in_ranging {
   "1 every 2 frames"   => :unknown_line
 }
 
+test "a line's mistakes are found in a fixed order" {
+  (line, problem) = each(
+    ("terminal x assured 3 maximum y wait 0 buffer z deadline", Problem.unknown_line),
+    ("terminal x assured 3 maximum y weight 0 buffer z deadline", Problem.bad_number),
+    ("terminal x assured 3 maximum 2 weight 0 buffer z deadline", Problem.above_maximum),
+    ("terminal x assured 1 maximum 2 weight 0 buffer z deadline", Problem.bad_number),
+    ("terminal 1 assured 1 maximum 2 weight 0 buffer z deadline", Problem.bad_weight),
+    ("terminal 1 assured 1 maximum 2 weight 1 buffer z deadline", Problem.unknown_line),
+    ("terminal 1 assured 1 maximum 2 weight 1 buffer z deadline z", Problem.bad_buffer),
+    ("ranging x every 0 frames", Problem.unknown_line),
+    ("ranging x every 0", Problem.bad_window),
+  )
+
+  expect problem_in(line) == problem
+}
+
 expect parse("ranging 0 every 1\ncapacity 1\nranging 0 every 1") fails :bad_line(3, :second_ranging)
 
 expect parse("\u{feff}\u{feff}capacity 1") == parse("capacity 1")

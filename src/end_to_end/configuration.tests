@@ -26,3 +26,10 @@ test "the message for a bad buffer or deadline names it" with scenarios {
     "line 2: a {field} has to be a whole number from 0 to {most}",
   )
 }
+
+test "a line with several mistakes gets one message" with scenarios {
+  expect_refused(
+    "capacity 100\nterminal x assured 3 maximum 2 weight 0 buffer y\n",
+    "line 2: the assured rate is above the maximum",
+  )
+}

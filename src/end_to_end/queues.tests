@@ -38,6 +38,26 @@ test "queues compete for a full frame, and drop what their buffers can't hold" w
   expect_output(configuration, "--queues pon.conf", "1:12 2:14 3:7\n1:5\n\n", expected)
 }
 
+test "a light terminal can get no surplus, however long its queue grows" with scenarios {
+  configuration = """
+    capacity 2
+    terminal 1 assured 0 maximum 10 weight 2
+    terminal 2 assured 0 maximum 10 weight 1
+    """
+
+  expected = """
+    frame=1 grants=1:2,2:0 unused=0 starved=2 capped= queued=1:0,2:1 dropped= expired=
+    frame=2 grants=1:2,2:0 unused=0 starved=2 capped= queued=1:0,2:2 dropped= expired=
+    frame=3 grants=1:2,2:0 unused=0 starved=2 capped= queued=1:0,2:3 dropped= expired=
+    summary frames=3 arrived=9 granted=6 dropped=0 expired=0 queued=3
+    summary terminal=1 starved=0 capped=0 arrived=6 granted=6 dropped=0 expired=0 queued=0 peak=2 mean_wait=0.00 max_wait=0
+    summary terminal=2 starved=3 capped=0 arrived=3 granted=0 dropped=0 expired=0 queued=3 peak=3 mean_wait=none max_wait=none
+
+    """
+
+  expect_output(configuration, "--queues pon.conf", "1:2 2:1\n".repeat(3), expected)
+}
+
 test "units expire at their deadline" with scenarios {
   configuration = """
     capacity 100
@@ -98,6 +118,16 @@ test "the summary's totals can pass 32 bits" with scenarios {
     "4294967295:4294967295\n4294967295:4294967295\n",
     expected,
   )
+}
+
+test "a network with no terminals has empty lists of queues" with scenarios {
+  expected = """
+    frame=1 grants= unused=5 starved= capped= queued= dropped= expired=
+    summary frames=1 arrived=0 granted=0 dropped=0 expired=0 queued=0
+
+    """
+
+  expect_output("capacity 5\n", "--queues pon.conf", "\n", expected)
 }
 
 test "a bad frame stops a replay with queues too" with scenarios {
