@@ -5,10 +5,13 @@
 //     terminal 1 assured 100 maximum 600 weight 2
 //     terminal 2 assured 100 maximum 600 weight 2 buffer 5000 deadline 40
 import ./bids { Units, Weight }
-import ./network { Interval, Network, Ranging, Terminal, Wait }
+import ./network { Id, Interval, Network, Ranging, Terminal, Wait, max_buffer, max_deadline }
 
 // The file is held in memory whole, so the code that reads it stops at this length.
 pub const max_bytes = 1024 * 1024
+
+// These are `terminal ID assured N maximum N weight N`, and any queue limits follow them.
+const required_terminal_words = 8
 
 table Problem     | message: Str {
   unknown_line    | "expected `capacity N`, `ranging N every N` or `terminal ID assured N maximum N weight N [buffer N] [deadline N]`"
@@ -70,11 +73,12 @@ fn parse_line(line: [u8]) -> Line fails Problem {
   words = text.words().list()
   match words {
     [] => :blank
-    ["capacity", units] => :capacity(parse_number(units))
-    ["ranging", window, "every", interval] =>
-      :ranging(Ranging { window: parse_window(window), interval: parse_interval(interval) })
-    ["terminal", id, "assured", assured, "maximum", maximum, "weight", weight, ..] =>
-      :terminal(with_queue_limits(parse_terminal(id, assured, maximum, weight), words[8..]))
+    ["capacity", units] => :capacity(parse_number(units, Units.of, :bad_number))
+    ["ranging", window, "every", interval] => :ranging(Ranging {
+      window: parse_number(window, Units.of, :bad_window),
+      interval: parse_number(interval, Interval.of, :bad_interval),
+    })
+    ["terminal", ..] => :terminal(parse_terminal(words))
     else => fail Problem.unknown_line
   }
 }
@@ -85,50 +89,36 @@ fn hides_text(comment: [u8]) -> Bool {
   rest.any(byte => byte is not ' ' | '\t' | '\r')
 }
 
-fn parse_terminal(id: Str, assured: Str, maximum: Str, weight: Str) -> Terminal fails Problem {
-  (low, high) = (parse_number(assured), parse_number(maximum))
-  if low > high { fail Problem.above_maximum }
-  Terminal { id: parse_number(id), assured: low, maximum: high, weight: parse_weight(weight) }
+// The order of these steps decides which message a line with several mistakes gets.
+fn parse_terminal(words: [Str]) -> Terminal fails Problem {
+  required = words.first_items(required_terminal_words)
+  [_, id_word, "assured", assured_word, "maximum", maximum_word, "weight", weight_word] =
+    required else fail Problem.unknown_line
+
+  assured = parse_number(assured_word, Units.of, :bad_number)
+  maximum = parse_number(maximum_word, Units.of, :bad_number)
+  if assured > maximum { fail Problem.above_maximum }
+
+  id = parse_number(id_word, Id.of, :bad_number)
+  weight = parse_number(weight_word, Weight.of, :bad_weight)
+  (buffer, deadline) = parse_queue_limits(words[required.size..])
+  Terminal { id, assured, maximum, weight, buffer, deadline }
 }
 
-fn with_queue_limits(terminal: Terminal, words: [Str]) -> Terminal fails Problem {
+// Returns the buffer and the deadline. One that's left out has its largest value.
+fn parse_queue_limits(words: [Str]) -> (Units, Wait) fails Problem {
   match words {
-    [] => terminal
-    ["buffer", buffer] => Terminal { ..terminal, buffer: parse_buffer(buffer) }
-    ["deadline", deadline] => Terminal { ..terminal, deadline: parse_deadline(deadline) }
-    ["buffer", buffer, "deadline", deadline] => Terminal {
-      ..terminal,
-      buffer: parse_buffer(buffer),
-      deadline: parse_deadline(deadline),
-    }
+    [] => (max_buffer, max_deadline)
+    ["buffer", buffer] => (parse_number(buffer, Units.of, :bad_buffer), max_deadline)
+    ["deadline", deadline] => (max_buffer, parse_number(deadline, Wait.of, :bad_deadline))
+    ["buffer", buffer, "deadline", deadline] =>
+      (parse_number(buffer, Units.of, :bad_buffer), parse_number(deadline, Wait.of, :bad_deadline))
     else => fail Problem.unknown_line
   }
 }
 
-fn parse_number(word: Str) -> u32 fails Problem {
-  number = word.parse_digits(10) else fail Problem.bad_number
-  u32.of(number) else fail Problem.bad_number
-}
-
-fn parse_weight(word: Str) -> Weight fails Problem {
-  number = word.parse_digits(10) else fail Problem.bad_weight
-  Weight.of(number) else fail Problem.bad_weight
-}
-
-fn parse_buffer(word: Str) -> Units fails Problem {
-  parse_number(word) catch _ { fail Problem.bad_buffer }
-}
-
-fn parse_deadline(word: Str) -> Wait fails Problem {
-  number = word.parse_digits(10) else fail Problem.bad_deadline
-  Wait.of(number) else fail Problem.bad_deadline
-}
-
-fn parse_window(word: Str) -> Units fails Problem {
-  parse_number(word) catch _ { fail Problem.bad_window }
-}
-
-fn parse_interval(word: Str) -> Interval fails Problem {
-  number = word.parse_digits(10) else fail Problem.bad_interval
-  Interval.of(number) else fail Problem.bad_interval
+// Fails with `problem` unless the word is a whole number that `in_range` accepts.
+fn parse_number<T>(word: Str, in_range: fn(Int) -> T?, problem: Problem) -> T fails Problem {
+  number = word.parse_digits(10) else fail problem
+  in_range(number) else fail problem
 }

@@ -9,6 +9,7 @@ pub type Slot = Int where 0 <= it < max_terminals
 
 type Count = Int where 0 <= it <= max_terminals
 
+pub const max_buffer = Units.max_value()
 pub const max_deadline = 1000
 
 // How long a unit has been in its queue, in frames.
@@ -20,7 +21,7 @@ pub data Terminal {
   assured: Units,
   maximum: Units,
   weight: Weight,
-  buffer: Units = Units.max_value(),
+  buffer: Units = max_buffer,
   deadline: Wait = max_deadline,
 } where assured <= maximum
 
