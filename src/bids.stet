@@ -1,9 +1,5 @@
 // What the terminals bring to the sharing of a frame's surplus.
-
-pub const max_terminals = 128
-
-// An amount of upstream bandwidth in one frame, in grant units.
-pub type Units = u32
+import ./amounts { Units }
 
 // This is as wide as Units, because a loop over Bids is only vectorized if both fields match.
 pub type Weight = u32 where 1 <= it <= 65_535

@@ -4,7 +4,8 @@
 //     ranging 40 every 8000
 //     terminal 1 assured 100 maximum 600 weight 2
 //     terminal 2 assured 100 maximum 600 weight 2 buffer 5000 deadline 40
-import ./bids { Units, Weight }
+import ./amounts { Units }
+import ./bids { Weight }
 import ./network { Id, Interval, Network, Ranging, Terminal, Wait, max_buffer, max_deadline }
 
 // The file is held in memory whole, so the code that reads it stops at this length.

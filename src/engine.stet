@@ -1,18 +1,11 @@
 // Turns one frame's requests into grants.
 part proofs/engine
 
-import ./bids { Bid, Units, goes_before, max_terminals }
+import ./amounts { Amounts, Units, max_terminals }
+import ./bids { Bid, goes_before }
 import ./network { Network, total_assured }
 import ./plain
 import ./surplus
-
-// An amount for each terminal, by its slot in the network.
-pub type Amounts = [Units; max_terminals]
-
-// The slots after the last terminal have zeros.
-pub spec fn are_from_terminals(network: Network, requests: Amounts) -> Bool {
-  every slot in network.count..max_terminals { requests[slot] == 0 }
-}
 
 // `capacity` is what the terminals share in this frame.
 pub fn grant(network: Network, capacity: Units, requests: Amounts) -> Amounts {

@@ -1,7 +1,6 @@
 // Writes a frame's line of output into a fixed buffer.
-import ./bids { Units, max_terminals }
+import ./amounts { Amounts, Units, max_terminals }
 import ./digits { put_number }
-import ./engine { Amounts }
 import ./network { Network, Terminal }
 import ./outcome { Outcome }
 

@@ -1,6 +1,7 @@
 // A network that the scheduler can serve: its frame capacity, any ranging window, and its terminals
 // in order of id.
-import ./bids { Units, Weight, max_terminals }
+import ./amounts { Amounts, Units, max_terminals }
+import ./bids { Weight }
 
 pub type Id = u32
 
@@ -114,6 +115,11 @@ pub fn Network.new(capacity: Units, listed: [Terminal], ranging: Ranging? = none
 }
 
 pub fn Network.terminals(self) -> [Terminal] { @slots[..@count] }
+
+// Whether the slots after the last terminal request nothing.
+pub spec fn Network.has_terminals_for(self, requests: Amounts) -> Bool {
+  every slot in @count..max_terminals { requests[slot] == 0 }
+}
 
 // What the terminals share in the frame with this number.
 pub fn Network.capacity_in(self, frame_number: Int) -> Units {

@@ -1,6 +1,5 @@
 // Why a terminal got less than it asked for.
-import ./bids { Units, max_terminals }
-import ./engine { Amounts }
+import ./amounts { Amounts, Units, max_terminals }
 import ./network { Network, Terminal }
 
 pub type Outcome =

@@ -1,5 +1,6 @@
 // The definition of surplus sharing, in its slow and obvious form.
-import ./bids { Bid, Units, goes_before, max_terminals }
+import ./amounts { Units, max_terminals }
+import ./bids { Bid, goes_before }
 
 // Hands out the surplus one unit at a time, until it's gone or nobody wants more.
 pub fn share_surplus(bids: [Bid], surplus: Units, edit shares: [Units]) {

@@ -1,7 +1,7 @@
 // One terminal's queue, which carries units from frame to frame.
 part proofs/queue
 
-import ./bids { Units }
+import ./amounts { Units }
 import ./network { Terminal, Wait, max_deadline }
 import ./ring { Ring }
 

@@ -1,7 +1,6 @@
 // Writes the fields that --queues adds to a frame's line of output.
-import ./bids { Units, max_terminals }
+import ./amounts { Amounts, Units, max_terminals }
 import ./digits { put_number }
-import ./engine { Amounts }
 import ./frame_line { grant_list, put, put_grants }
 import ./network { Network, Terminal }
 

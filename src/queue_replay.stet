@@ -1,6 +1,6 @@
 // The per-frame path with --queues, from a line of arrivals to a line of grants, backlog and loss.
-import ./bids { Units, max_terminals }
-import ./engine { Amounts }
+import ./amounts { Amounts, Units, max_terminals }
+import ./engine
 import ./frame_line { FrameNumber }
 import ./network { Network }
 import ./outcome { Tallies }

@@ -1,6 +1,6 @@
 // The per-frame path, from a line of reports to a line of grants.
-import ./bids { max_terminals }
-import ./engine { Amounts }
+import ./amounts { Amounts, max_terminals }
+import ./engine
 import ./frame_line { FrameNumber }
 import ./network { Network }
 import ./outcome { Tallies }

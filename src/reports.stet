@@ -1,6 +1,5 @@
 // Reads one frame's queue reports, which are a line of ID:UNITS words, such as `1:300 7:45`.
-import ./bids { Units, max_terminals }
-import ./engine { Amounts }
+import ./amounts { Amounts, Units, max_terminals }
 import ./network { Id, Network }
 
 // A line is held in memory whole, so the code that reads the input stops at this length, which
@@ -90,7 +89,7 @@ pub spec fn are_acceptable(network: Network, listed: [Report]) -> Bool {
 
 // A terminal that sends no report requests nothing.
 pub spec fn are_requested(network: Network, listed: [Report], requests: Amounts) -> Bool {
-  engine.are_from_terminals(network, requests) and every slot, terminal in network.terminals() {
+  network.has_terminals_for(requests) and every slot, terminal in network.terminals() {
     (every report in listed {
       if report.id == terminal.id { requests[slot] == report.units }
     }) and (requests[slot] == 0 or any report in listed { report.id == terminal.id })

@@ -1,5 +1,5 @@
 // A first-in, first-out list of amounts in a fixed array. A Deque would do, but it may allocate.
-import ./bids { Units }
+import ./amounts { Units }
 import ./network { max_deadline }
 
 // There's room for a frame's arrivals, and for those of each earlier frame that can still wait.

@@ -1,7 +1,6 @@
 // A 16-bit number for each terminal, in rows that each fill the widest vector register.
 import masks
-import ./bids { Units, max_terminals }
-import ./engine { Amounts }
+import ./amounts { Amounts, Units, max_terminals }
 import ./network { Network, Terminal }
 import ./proofs/bits
 

@@ -1,7 +1,7 @@
 // Networks and requests for comparing the vector code with the general code.
 import sim
-import ./bids { Units, Weight, max_terminals }
-import ./engine { Amounts }
+import ./amounts { Amounts, Units, max_terminals }
+import ./bids { Weight }
 import ./network { Id, Interval, Network, Ranging, Terminal }
 
 // The last two sets have about as many ticks in a round as the vector engine allows.

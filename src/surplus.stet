@@ -7,7 +7,8 @@
 // lowest ids. That takes at most 64 passes over the bids, however large the surplus is.
 part proofs/surplus
 
-import ./bids { Bid, Units, Weight, goes_before, max_terminals, total_wanted }
+import ./amounts { Units, max_terminals }
+import ./bids { Bid, Weight, goes_before, total_wanted }
 import ./plain
 
 // A number of rounds in fixed point, with 32 bits for the fraction.

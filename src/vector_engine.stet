@@ -6,8 +6,9 @@
 // terminal that's still hungry, and those go out in the order that they're due.
 part proofs/vector_engine
 
-import ./bids { Units, goes_before, max_terminals }
-import ./engine { Amounts }
+import ./amounts { Amounts, Units, max_terminals }
+import ./bids { goes_before }
+import ./engine
 import ./network { Network, Terminal }
 import ./outcome { Outcome }
 import ./rows { Rows, SlotSet, lanes, narrow, row_count, row_size, too_large }
@@ -98,7 +99,7 @@ pub simd fn Rates.schedule(self, capacity: u16, requests: Rows) -> Schedule {
   claim never panics
   claim terminates
   claim every full: Amounts {
-    if rows.narrows(full, requests) and engine.are_from_terminals(@network, full) {
+    if rows.narrows(full, requests) and @network.has_terminals_for(full) {
       result.is_for(@network, capacity, full)
     }
   }
@@ -114,7 +115,7 @@ pub simd fn Rates.schedule(self, capacity: u16, requests: Rows) -> Schedule {
   }
 
   prove every full: Amounts {
-    if rows.narrows(full, requests) and engine.are_from_terminals(@network, full) {
+    if rows.narrows(full, requests) and @network.has_terminals_for(full) {
       schedule.is_for(@network, capacity, full)
     }
   } by {

@@ -1,5 +1,6 @@
 import sim
-import ./bids { Units, Weight, max_terminals }
+import ./amounts { Units, max_terminals }
+import ./bids { Weight }
 import ./network { Id }
 import ./samples
 

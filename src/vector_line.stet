@@ -5,7 +5,7 @@
 part proofs/vector_line
 
 import masks
-import ./bids { Units, max_terminals }
+import ./amounts { Units, max_terminals }
 import ./digits { put_number, put_units, spells }
 import ./frame_line { FrameNumber, grant_list, grant_prefix, id_list, put }
 import ./network { Network, Slot, Terminal }

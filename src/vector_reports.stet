@@ -5,7 +5,7 @@
 part proofs/usual_line, proofs/vector_reports
 
 import masks
-import ./bids { max_terminals }
+import ./amounts { max_terminals }
 import ./network { Network }
 import ./proofs/bits
 import ./reports { Report }

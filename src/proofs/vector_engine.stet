@@ -322,7 +322,7 @@ proof fn Rates.is_the_engines(
 ) {
   require every slot, most in lanes(@maximum) { lanes(usable)[slot] == min(requests[slot], most) }
   require @network.can_have_frame(capacity), @is_fair(capacity, usable, grants)
-  require engine.are_from_terminals(@network, requests)
+  require @network.has_terminals_for(requests)
   require schedule.grants == lanes(grants), schedule.unused == capacity - lanes(grants).sum()
   require every slot, granted in lanes(grants) {
     schedule.starved.members()[slot] == (granted < lanes(usable)[slot])
