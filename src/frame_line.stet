@@ -27,7 +27,7 @@ pub spec fn text(
   "frame="
     + signed_decimal(frame_number)
     + " grants="
-    + grant_list(terminals, grants, network.count)
+    + amount_list(terminals, grants, network.count)
     + " unused="
     + signed_decimal(capacity - grants.sum())
     + " starved="
@@ -37,19 +37,19 @@ pub spec fn text(
     + "\n"
 }
 
-// The first `count` terminals' grants, as in `1:50,7:5`.
-pub spec fn grant_list(terminals: [Terminal], grants: [Units], count: Int) -> [u8] {
+// The first `count` terminals' amounts, as in `1:50,7:5`.
+pub spec fn amount_list(terminals: [Terminal], amounts: [Units], count: Int) -> [u8] {
   opaque
 
-  require 0 <= count <= terminals.size <= grants.size
+  require 0 <= count <= terminals.size <= amounts.size
 
   if count == 0 { return [] }
-  grant_list(terminals, grants, count - 1)
-    + grant_prefix(count - 1, terminals[count - 1].id)
-    + signed_decimal(grants[count - 1])
+  amount_list(terminals, amounts, count - 1)
+    + amount_prefix(count - 1, terminals[count - 1].id)
+    + signed_decimal(amounts[count - 1])
 }
 
-pub spec fn grant_prefix(slot: Int, id: Int) -> [u8] {
+pub spec fn amount_prefix(slot: Int, id: Int) -> [u8] {
   if slot == 0 { signed_decimal(id) + ":" } else { "," + signed_decimal(id) + ":" }
 }
 
@@ -94,7 +94,7 @@ pub fn write(
   put_number(edit out, edit at, frame_number)
 
   put(edit out, edit at, " grants=")
-  put_grants(edit out, edit at, network, grants[..network.count])
+  put_amounts(edit out, edit at, network, grants[..network.count])
   put(edit out, edit at, " unused=")
   put_number(edit out, edit at, capacity - grants[..network.count].sum())
   put(edit out, edit at, " starved=")
@@ -105,23 +105,24 @@ pub fn write(
   at
 }
 
-pub inline fn put_grants(edit out: [u8], edit at: Size, network: Network, grants: [Units]) {
-  require grants.size == network.count
+// Writes an amount for each terminal, such as its grant or the length of its queue.
+pub inline fn put_amounts(edit out: [u8], edit at: Size, network: Network, amounts: [Units]) {
+  require amounts.size == network.count
   proved require at + 22 * max_terminals <= out.size
   claim at <= old at + 22 * max_terminals and out.size == (old out).size
-  claim out[..at] == (old out)[..old at] + grant_list(network.terminals(), grants, network.count)
+  claim out[..at] == (old out)[..old at] + amount_list(network.terminals(), amounts, network.count)
 
   for slot, terminal in network.terminals() {
     invariant at <= old at + 22 * slot
 
-    // The earlier terminals' grants have been written.
-    invariant out[..at] == (old out)[..old at] + grant_list(network.terminals(), grants, slot)
+    // The earlier terminals' amounts have been written.
+    invariant out[..at] == (old out)[..old at] + amount_list(network.terminals(), amounts, slot)
 
-    proof unfold grant_list(network.terminals(), grants, slot + 1)
+    proof unfold amount_list(network.terminals(), amounts, slot + 1)
     if slot > 0 { put(edit out, edit at, ",") }
     put_number(edit out, edit at, terminal.id)
     put(edit out, edit at, ":")
-    put_number(edit out, edit at, grants[slot])
+    put_number(edit out, edit at, amounts[slot])
   }
 }
 

@@ -1,7 +1,7 @@
 // Writes the fields that --queues adds to a frame's line of output.
 import ./amounts { Amounts, Units, max_terminals }
 import ./digits { put_number }
-import ./frame_line { grant_list, put, put_grants }
+import ./frame_line { amount_list, put, put_amounts }
 import ./network { Network, Terminal }
 
 // A terminal takes up to 22 bytes in each of three lists, and their labels take fewer than 32.
@@ -31,7 +31,7 @@ pub spec fn text(
   terminals = network.terminals()
   line[..max(line.size - 1, 0)]
     + " queued="
-    + grant_list(terminals, queued, network.count)
+    + amount_list(terminals, queued, network.count)
     + " dropped="
     + loss_list(terminals, dropped, network.count)
     + " expired="
@@ -68,7 +68,7 @@ pub fn extend(edit out: [u8], size: Size, network: Network, fields: Fields) -> S
 
   var at: Size = size - 1
   put(edit out, edit at, " queued=")
-  put_grants(edit out, edit at, network, fields.queued[..network.count])
+  put_amounts(edit out, edit at, network, fields.queued[..network.count])
   put(edit out, edit at, " dropped=")
   put_losses(edit out, edit at, network, fields.dropped[..network.count])
   put(edit out, edit at, " expired=")

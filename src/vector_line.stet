@@ -7,7 +7,7 @@ part proofs/vector_line
 import masks
 import ./amounts { Units, max_terminals }
 import ./digits { put_number, put_units, spells }
-import ./frame_line { FrameNumber, grant_list, grant_prefix, id_list, put }
+import ./frame_line { FrameNumber, amount_list, amount_prefix, id_list, put }
 import ./network { Network, Slot, Terminal }
 import ./outcome { Tallies }
 import ./rows { SlotSet, too_large }
@@ -89,7 +89,7 @@ pub fn Layout.write(
   put(edit out, edit at, " grants=")
   spec heading = out[..at]
   at += @write_grants(edit out[at..], schedule.grants)
-  prove out[..at] == heading + grant_list(@network.terminals(), grants, @count)
+  prove out[..at] == heading + amount_list(@network.terminals(), grants, @count)
 
   put(edit out, edit at, " unused=")
   put_units(edit out, edit at, schedule.unused)
@@ -106,7 +106,7 @@ inline fn Layout.write_grants(self, edit out: [u8], grants: [u16; max_terminals]
   spec terminals = @network.terminals()
   spec granted = grants[..@count]
   claim result <= max_grant_bytes * max_terminals
-  claim out[..result] == grant_list(terminals, granted, @count)
+  claim out[..result] == amount_list(terminals, granted, @count)
 
   var at: Size = 0
   for slot in 0..@count {
@@ -114,9 +114,15 @@ inline fn Layout.write_grants(self, edit out: [u8], grants: [u16; max_terminals]
     invariant at <= max_grant_bytes * slot
 
     // Nothing that has spilled is left in the line.
-    invariant out[..at] == grant_list(terminals, granted, slot)
+    invariant out[..at] == amount_list(terminals, granted, slot)
 
-    put_word(edit out, edit at, @prefixes, slot, proof_only(grant_prefix(slot, terminals[slot].id)))
+    put_word(
+      edit out,
+      edit at,
+      @prefixes,
+      slot,
+      proof_only(amount_prefix(slot, terminals[slot].id)),
+    )
     put_units(edit out, edit at, grants[slot])
   }
 

@@ -11,24 +11,24 @@ import ./proofs/bits
 import ./reports { Report }
 import ./rows { Row, Rows, lanes, row_count, row_size, too_large }
 
-const max_line_bytes = max_terminals * 12
+const max_usual_line_bytes = max_terminals * 12  // As in `65534:99999 `.
 const max_numbers = max_terminals * 2
 
-// A number is read in the window that has the separator after it. Windows overlap, so that its
+// A number is read in the chunk that has the separator after it. Chunks overlap, so that its
 // digits are there too.
-const window_bytes = 64
+const chunk_bytes = 64
 const overlap = 8
-const stride = window_bytes - overlap
+const stride = chunk_bytes - overlap
 const own_bytes = u64.max_value() <<% overlap
 
-// Few windows have more numbers than this.
+// Few chunks have more numbers than this.
 const usual_numbers = 19
 
 // A number's tail is the four bytes before its end.
 const tail_bytes = 4
 
-const padded_bytes = overlap + max_line_bytes + window_bytes + tail_bytes
-const line_end = " " + "0".repeat(window_bytes - 1)
+const padded_bytes = overlap + max_usual_line_bytes + chunk_bytes + tail_bytes
+const line_end = " " + "0".repeat(chunk_bytes - 1)
 
 pub type Parser {
   ids: Rows,  // The lanes after the last terminal have `too_large`.
@@ -36,7 +36,7 @@ pub type Parser {
 
   // The rest is scratch space, which is kept so that it needn't be cleared for each line.
   text: [u8; padded_bytes] = [' '; padded_bytes],
-  tails: [u32; max_numbers + window_bytes] = [0; max_numbers + window_bytes],
+  tails: [u32; max_numbers + chunk_bytes] = [0; max_numbers + chunk_bytes],
 }
   claim every terminal in @network.terminals() { terminal.id < too_large }
   claim every slot, id in lanes(@ids) {
@@ -72,20 +72,20 @@ pub simd fn Parser.parse(edit self, line: [u8]) -> Rows? {
   words = line.trim()
   spec lead = reports.spaces_end(line, 0)
   if words.is_empty() { return rows.all_zero }
-  if words.size > max_line_bytes { return none }
+  if words.size > max_usual_line_bytes { return none }
 
   // The space ends the last number, and the digits after it never end.
   @text[overlap..][..words.size].copy_from(words)
-  @text[overlap + words.size..][..window_bytes].copy_from(line_end)
+  @text[overlap + words.size..][..chunk_bytes].copy_from(line_end)
   spec last = overlap + words.size
-  prove every at in last + 1..last + window_bytes { @text[at].is_digit() }
+  prove every at in last + 1..last + chunk_bytes { @text[at].is_digit() }
 
   var count: Size = 0, fifth_digits = [u8(0); max_numbers], at: Size = 0
   while at <= words.size {
-    // Each number that ends before this window has been noted, over any earlier line's.
+    // Each number that ends before this chunk has been noted, over any earlier line's.
     invariant is_scanned(@text, at + overlap, count, fifth_digits, @tails)
 
-    count = try scan_window(@text, at, count, edit fifth_digits, edit @tails)
+    count = try scan_chunk(@text, at, count, edit fifth_digits, edit @tails)
     at += stride
   }
 
@@ -102,41 +102,41 @@ pub simd fn Parser.parse(edit self, line: [u8]) -> Rows? {
   requests
 }
 
-// Notes the digits of each number that ends in the window at `at`, after the `count` earlier ones.
+// Notes the digits of each number that ends in the chunk at `at`, after the `count` earlier ones.
 // Returns the new count.
-inline fn scan_window(
+inline fn scan_chunk(
   text: [u8; padded_bytes],
   at: Size,
   count: Size,
   edit fifth_digits: [u8; max_numbers],
-  edit tails: [u32; max_numbers + window_bytes],
+  edit tails: [u32; max_numbers + chunk_bytes],
 ) -> Size? {
-  require at <= max_line_bytes, count <= max_numbers
+  require at <= max_usual_line_bytes, count <= max_numbers
   proved require is_scanned(text, at + overlap, count, fifth_digits, tails)
   proved require every i in count..max_numbers { fifth_digits[i] == 0 }
   claim if result is some(total) {
     total <= max_numbers
-      and is_scanned(text, at + window_bytes, total, fifth_digits, tails)
+      and is_scanned(text, at + chunk_bytes, total, fifth_digits, tails)
       and every i in total..max_numbers { fifth_digits[i] == 0 }
   }
 
-  window = text[at..][..window_bytes + tail_bytes]
-  (ends, long_ends) = try find_ends(window, count)
+  chunk = text[at..][..chunk_bytes + tail_bytes]
+  (ends, long_ends) = try find_ends(chunk, count)
   found = ends.count_ones()
   if count + found > max_numbers { return none }
-  copy_tails(window, ends, edit tails[count..][..window_bytes])
+  copy_tails(chunk, ends, edit tails[count..][..chunk_bytes])
 
   proof bits.counts_rise(ends)
   var rest = long_ends
   while rest != 0 {
-    invariant every k in 0..window_bytes {
+    invariant every k in 0..chunk_bytes {
       if has_bit(rest, k) { has_bit(long_ends, k) }
     }
 
-    invariant every k in overlap..window_bytes {
+    invariant every k in overlap..chunk_bytes {
       if has_bit(ends, k) {
         fifth_digits[count + bits.below(ends, k)]
-          == if has_bit(rest, k) { 0 } else { fifth_digit_before(window, k) }
+          == if has_bit(rest, k) { 0 } else { fifth_digit_before(chunk, k) }
       }
     }
 
@@ -146,19 +146,19 @@ inline fn scan_window(
 
     end = masks.first_set_bit(rest)
     proof bits.counts_from(ends, end)
-    fifth_digits[count + found - (ends >> end).count_ones()] = window[end - 5] - '0'
+    fifth_digits[count + found - (ends >> end).count_ones()] = chunk[end - 5] - '0'
     rest = masks.clear_first_set_bit(rest)
   }
 
-  proof counts_the_window(text, at, ends)
-  prove every end in at + overlap..at + window_bytes {
+  proof counts_the_chunk(text, at, ends)
+  prove every end in at + overlap..at + chunk_bytes {
     if not text[end].is_digit() {
       index = count + bits.below(ends, end - at)
       index < count + found and is_noted(text, end, index, fifth_digits, tails)
     }
   } by {
     prove has_bit(ends, end - at)
-    prove window.load_le32(end - at - tail_bytes) == text.load_le32(end - tail_bytes)
+    prove chunk.load_le32(end - at - tail_bytes) == text.load_le32(end - tail_bytes)
   }
 
   prove every i in 0..count { tails[i] == (old tails)[i] }
@@ -167,19 +167,19 @@ inline fn scan_window(
 }
 
 // Returns a mask of the separators that end numbers, and one of those that end five digits.
-// `earlier` is how many numbers came before the window, which tells whether its first is an id.
-inline fn find_ends(window: [u8], earlier: Size) -> (u64, u64)? {
-  require window.size >= window_bytes
+// `earlier` is how many numbers came before the chunk, which tells whether its first is an id.
+inline fn find_ends(chunk: [u8], earlier: Size) -> (u64, u64)? {
+  require chunk.size >= chunk_bytes
   claim if result is some((ends, long_ends)) {
-    are_ends(window, ends) and every k in 0..window_bytes {
-      has_bit(long_ends, k) == (has_bit(ends, k) and has_five_digits(window, k))
-        and if has_bit(ends, k) { is_usual_end(window, k, earlier + bits.below(ends, k)) }
+    are_ends(chunk, ends) and every k in 0..chunk_bytes {
+      has_bit(long_ends, k) == (has_bit(ends, k) and has_five_digits(chunk, k))
+        and if has_bit(ends, k) { is_usual_end(chunk, k, earlier + bits.below(ends, k)) }
     }
   }
 
-  digits = masks.bitmask_x64(k => window[k].is_digit())
-  colons = masks.bitmask_x64(k => window[k] == ':') & own_bytes
-  spaces = masks.bitmask_x64(k => window[k] == ' ') & own_bytes
+  digits = masks.bitmask_x64(k => chunk[k].is_digit())
+  colons = masks.bitmask_x64(k => chunk[k] == ':') & own_bytes
+  spaces = masks.bitmask_x64(k => chunk[k] == ' ') & own_bytes
   ends = ~digits & own_bytes
 
   // A bit is set in these if at least that many digits come just before it.
@@ -195,9 +195,9 @@ inline fn find_ends(window: [u8], earlier: Size) -> (u64, u64)? {
   if faults != 0 { return none }
 
   prove every k in 0..64 {
-    has_bit(digits, k) == window[k].is_digit()
-      and has_bit(colons, k) == (k >= overlap and window[k] == ':')
-      and has_bit(spaces, k) == (k >= overlap and window[k] == ' ')
+    has_bit(digits, k) == chunk[k].is_digit()
+      and has_bit(colons, k) == (k >= overlap and chunk[k] == ':')
+      and has_bit(spaces, k) == (k >= overlap and chunk[k] == ' ')
   }
 
   prove every k in 0..64 {
@@ -229,31 +229,31 @@ inline fn find_ends(window: [u8], earlier: Size) -> (u64, u64)? {
 
 // Copies the numbers' tails. It goes on past the last end, since that's quicker than a
 // loop whose length can't be predicted.
-inline fn copy_tails(window: [u8], ends: u64, edit tails: [u32]) {
-  require window.size >= window_bytes + tail_bytes, tails.size >= window_bytes
-  proved require are_ends(window, ends)
-  claim every k in overlap..window_bytes {
+inline fn copy_tails(chunk: [u8], ends: u64, edit tails: [u32]) {
+  require chunk.size >= chunk_bytes + tail_bytes, tails.size >= chunk_bytes
+  proved require are_ends(chunk, ends)
+  claim every k in overlap..chunk_bytes {
     if has_bit(ends, k) {
-      tails[bits.below(ends, k)] == window.load_le32(k - tail_bytes)
+      tails[bits.below(ends, k)] == chunk.load_le32(k - tail_bytes)
     }
   }
 
   starts = ends >> tail_bytes
   var rest = starts
   for i in 0..usual_numbers {
-    // Pass i copies the tail of the window's number i, if it has that many.
-    invariant bits.is_rest(starts, i, rest) and has_tails(window, starts, tails, i)
+    // Pass i copies the tail of the chunk's number i, if it has that many.
+    invariant bits.is_rest(starts, i, rest) and has_tails(chunk, starts, tails, i)
 
     proof bits.visits_in_order(starts, i, rest)
-    tails[i] = window.load_le32(masks.first_set_bit(rest))
+    tails[i] = chunk.load_le32(masks.first_set_bit(rest))
     rest = masks.clear_first_set_bit(rest)
   }
 
   for i in usual_numbers..ends.count_ones() {
-    invariant bits.is_rest(starts, i, rest) and has_tails(window, starts, tails, i)
+    invariant bits.is_rest(starts, i, rest) and has_tails(chunk, starts, tails, i)
 
     proof bits.visits_in_order(starts, i, rest)
-    tails[i] = window.load_le32(masks.first_set_bit(rest))
+    tails[i] = chunk.load_le32(masks.first_set_bit(rest))
     rest = masks.clear_first_set_bit(rest)
   }
 

@@ -37,7 +37,7 @@ test "a damaged line is never misread" (_run: u8) {
   }
 }
 
-test "a number is read the same wherever it falls in a window" {
+test "a number is read the same wherever it falls in a chunk" {
   network = network_of(List.filled_by(40, id => id) + [65_534])
   var parser = parser_for(network)
   units = each("0", "10", "100", "1000", "00007", "10000", "65534", "65535", "65536", "99999")

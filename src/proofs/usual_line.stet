@@ -41,13 +41,13 @@ spec fn is_scanned(text: [u8], until: Int, count: Int, fifth_digits: [u8], tails
   }
 }
 
-proof fn counts_the_window(text: [u8], at: Int, ends: u64) {
-  require 0 <= at, at + window_bytes <= text.size
-  require every k in 0..window_bytes {
+proof fn counts_the_chunk(text: [u8], at: Int, ends: u64) {
+  require 0 <= at, at + chunk_bytes <= text.size
+  require every k in 0..chunk_bytes {
     has_bit(ends, k) == (k >= overlap and not text[at + k].is_digit())
   }
 
-  claim every end in at + overlap..at + window_bytes + 1 {
+  claim every end in at + overlap..at + chunk_bytes + 1 {
     numbers_before(text, end) == numbers_before(text, at + overlap) + bits.below(ends, end - at)
   }
 }

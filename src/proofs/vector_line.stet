@@ -5,7 +5,7 @@ spec fn label(id: Int) -> [u8] { signed_decimal(id) + "," }
 
 spec fn are_laid_out(terminals: [Terminal], prefixes: Words, labels: Words) -> Bool {
   terminals.size <= max_terminals and every slot, terminal in terminals {
-    spells(prefixes.texts[slot], prefixes.sizes[slot], grant_prefix(slot, terminal.id))
+    spells(prefixes.texts[slot], prefixes.sizes[slot], amount_prefix(slot, terminal.id))
       and spells(labels.texts[slot], labels.sizes[slot], label(terminal.id))
       and labels.sizes[slot] <= max_label_bytes
   }

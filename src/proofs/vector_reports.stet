@@ -1,4 +1,4 @@
-// What the vector parser finds in one window, and how it matches reports to terminals.
+// What the vector parser finds in one chunk, and how it matches reports to terminals.
 part of vector_reports
 
 // A number is followed by a colon if it's an id, and otherwise by a space.
@@ -25,12 +25,12 @@ spec fn is_usual_end(text: [u8], end: Int, index: Int) -> Bool {
     and not (has_five_digits(text, end) and text[end - 6].is_digit())
 }
 
-// The mask has the window's own bytes that aren't digits.
-spec fn are_ends(window: [u8], ends: u64) -> Bool {
-  require window.size >= window_bytes
+// The mask has the chunk's own bytes that aren't digits.
+spec fn are_ends(chunk: [u8], ends: u64) -> Bool {
+  require chunk.size >= chunk_bytes
 
-  every k in 0..window_bytes {
-    has_bit(ends, k) == (k >= overlap and not window[k].is_digit())
+  every k in 0..chunk_bytes {
+    has_bit(ends, k) == (k >= overlap and not chunk[k].is_digit())
   }
 }
 
@@ -41,7 +41,7 @@ proof fn separators_take_turns(colons: u64, spaces: u64, earlier: Size) {
   require colons & spaces == 0, ends & ~own_bytes == 0
   require (spaces -% colons -% (u64(earlier & 1) << overlap)) & ends == colons
 
-  claim every k in overlap..window_bytes {
+  claim every k in overlap..chunk_bytes {
     if has_bit(ends, k) {
       has_bit(colons, k) == ((earlier + bits.below(ends, k)) % 2 == 0)
     }
@@ -51,7 +51,7 @@ proof fn separators_take_turns(colons: u64, spaces: u64, earlier: Size) {
   borrows = (spaces -% colons -% u64(odd << overlap)) ^ ends
   borrows_flip(colons, spaces, odd, borrows)
   prove every k in 0..overlap + 1 { bits.below(ends, k) == 0 }
-  prove every k in overlap..window_bytes {
+  prove every k in overlap..chunk_bytes {
     has_bit(borrows, k) == ((earlier + bits.below(ends, k)) % 2 == 1)
   } by {
     unfold bits.below(ends, k)
@@ -85,12 +85,12 @@ spec fn tail_value(thousands: u8, hundreds: u8, tens: u8, ones: u8) -> Int {
   if thousands.is_digit() { (thousands - '0') * 1000 + three_digits } else { three_digits }
 }
 
-spec fn has_tails(window: [u8], starts: u64, tails: [u32], count: Int) -> Bool {
-  require window.size >= window_bytes + tail_bytes, tails.size >= window_bytes
+spec fn has_tails(chunk: [u8], starts: u64, tails: [u32], count: Int) -> Bool {
+  require chunk.size >= chunk_bytes + tail_bytes, tails.size >= chunk_bytes
 
-  every k in 0..window_bytes {
+  every k in 0..chunk_bytes {
     if has_bit(starts, k) and bits.below(starts, k) < count {
-      tails[bits.below(starts, k)] == window.load_le32(k)
+      tails[bits.below(starts, k)] == chunk.load_le32(k)
     }
   }
 }
