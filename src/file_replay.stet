@@ -7,7 +7,8 @@ import cores
 import io
 import masks
 import ./frame_line
-import ./replay { BadFrame, Replay }
+import ./ledger { BadFrame }
+import ./replay { Replay }
 import ./reports
 import ./turns { Turn }
 

@@ -8,12 +8,13 @@ import io
 import system
 import ./config
 import ./file_replay
+import ./ledger { BadFrame }
 import ./network { Network }
 import ./pacer { Pacer, Period }
 import ./queue_line
 import ./queue_replay { QueueReplay }
 import ./recording
-import ./replay { BadFrame, Replay }
+import ./replay { Replay }
 import ./reports
 
 const default_period = 125us

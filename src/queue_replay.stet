@@ -1,36 +1,31 @@
 // The per-frame path with --queues, from a line of arrivals to a line of grants, backlog and loss.
 import ./amounts { Amounts, Units, max_terminals }
-import ./engine
-import ./frame_line { FrameNumber }
+import ./ledger { BadFrame, Ledger }
 import ./network { Network }
 import ./outcome { Tallies }
 import ./queue { Queue, Totals }
 import ./queue_line { Fields }
-import ./replay { BadFrame }
 import ./reports
 
 // The queues go by slot.
-pub type QueueReplay {
-  network: Network,
-  queues: List<Queue>,
-  frames_done: FrameNumber,
-  tallies: Tallies,
-}
-  claim @queues.size == @network.count
+pub type QueueReplay { ledger: Ledger, queues: List<Queue> }
+  claim @queues.size == @ledger.network.count
   claim every slot, queue in @queues {
-    terminal = @network.terminals()[slot]
+    terminal = @ledger.network.terminals()[slot]
     queue.buffer == terminal.buffer and queue.deadline == terminal.deadline
   }
 
   // This is why no total can overflow.
-  claim every queue in @queues { queue.totals.arrived <= @frames_done * Units.max_value() }
+  claim every queue in @queues {
+    queue.totals.arrived <= @ledger.frame_number * Units.max_value()
+  }
 
 pub fn QueueReplay.new(network: Network) -> QueueReplay {
-  claim result.network == network and result.frames_done == 0 and result.tallies == Tallies {}
+  claim result.ledger == Ledger { network, frame_number: 0, tallies: Tallies {} }
   claim every queue in result.queues { queue.waits().is_empty() and queue.totals == Totals {} }
 
   queues = network.terminals().map(terminal => Queue(terminal))
-  QueueReplay { network, queues, frames_done: 0, tallies: Tallies {} }
+  QueueReplay { ledger: Ledger { network }, queues }
 }
 
 // Schedules the next frame. Writes its line at the start of `out`, and returns the line's size.
@@ -41,69 +36,53 @@ pub fn QueueReplay.run_frame(edit self, report_line: [u8], edit out: [u8]) -> Si
   claim never frees
   claim never panics except [outcome.too_many_frames]
   claim terminates
-  claim @network == old @network and @frames_done == old @frames_done + 1
+  claim @ledger.network == old @ledger.network
+    and @ledger.frame_number == old @ledger.frame_number + 1
 
   // That one panic only comes when a count can go no higher.
-  claim if old @frames_done < Int.max_value() and old @tallies.have_room() {
-    outcome.too_many_frames never called
-  }
+  claim if old @ledger.has_room() { outcome.too_many_frames never called }
 
   // A bad frame is refused as it is without queues, and changes no queue and no tally.
-  claim if reports.parse(old @network, report_line) fails report {
+  claim if reports.parse(old @ledger.network, report_line) fails report {
     fails BadFrame(bad)
-      and bad == BadFrame { number: @frames_done, report }
-      and @tallies == old @tallies
+      and bad == BadFrame { number: @ledger.frame_number, report }
+      and @ledger.tallies == old @ledger.tallies
       and @queues == old @queues
   }
 
   // In any other, each terminal requests its whole queue, and its grant keeps the usual rules.
-  claim if reports.parse(old @network, report_line) returns arrivals {
+  claim if reports.parse(old @ledger.network, report_line) returns arrivals {
     requests = requests_of(old @queues, arrivals)
-    capacity = @network.capacity_in(@frames_done)
-    grants = engine.grant(@network, capacity, requests)
+    grants = @ledger.grants_for(requests)
     succeeds
       and (every slot, queue in old @queues {
         requests[slot] == queue.waits_with(arrivals[slot]).size
           and @queues[slot].follows(queue, arrivals[slot], grants[slot])
       })
-      and engine.keeps_the_rules(@network, capacity, requests, grants[..@network.count])
-      and engine.shares_one_at_a_time(@network, capacity, requests, grants)
-      and engine.keeps_only_the_window_back(@network, @frames_done, requests, grants)
+      and @ledger.keeps_the_rules(requests)
+      and @ledger.has_tallied(requests, old @ledger.tallies)
       and result <= queue_line.max_bytes
-      and @records(requests, out[..result], old self)
+      and out[..result] == @line_for(requests, old @queues)
   }
 
-  @frames_done = @frames_done.checked_add(1) else outcome.too_many_frames()
-  arrivals = reports.parse(@network, report_line) catch report {
-    fail BadFrame { number: @frames_done, report }
-  }
-
-  requests = requests_of(@queues, arrivals)
-  capacity = @network.capacity_in(@frames_done)
-  grants = engine.grant(@network, capacity, requests)
+  @ledger.begin_frame()
+  arrivals = @ledger.parse(report_line)
+  (grants, size) = @ledger.schedule(requests_of(@queues, arrivals), edit out)
   fields = run_queues(edit @queues, arrivals, grants)
-  outcomes = outcome.of_frame(@network, requests, grants, edit @tallies)
-  size = frame_line.write(edit out, @frames_done, @network, capacity, grants, outcomes)
-  queue_line.extend(edit out, size, @network, fields)
+  queue_line.extend(edit out, size, @ledger.network, fields)
 }
 
-// Whether the line is the latest frame's, and that frame has been added to the `earlier` tallies.
-spec fn QueueReplay.records(self, requests: Amounts, line: [u8], earlier: QueueReplay) -> Bool {
-  require earlier.network == @network
+// The latest frame's line, if it began with the `earlier` queues.
+spec fn QueueReplay.line_for(self, requests: Amounts, earlier: [Queue]) -> [u8] {
+  require earlier.size == @queues.size
 
-  capacity = @network.capacity_in(@frames_done)
-  grants = engine.grant(@network, capacity, requests)
-  starved = outcome.slots(:starved, @network, requests, grants)
-  capped = outcome.slots(:capped, @network, requests, grants)
-  line == queue_line.text(
-    frame_line.text(@frames_done, @network, capacity, grants[..@network.count], starved, capped),
-    @network,
+  queue_line.text(
+    @ledger.line_for(requests),
+    @ledger.network,
     @queues.map(queue => queue.totals.queued),
-    dropped_between(earlier.queues, @queues),
-    expired_between(earlier.queues, @queues),
+    dropped_between(earlier, @queues),
+    expired_between(earlier, @queues),
   )
-    and outcome.adds_frame(earlier.tallies.starved, starved, @tallies.starved)
-    and outcome.adds_frame(earlier.tallies.capped, capped, @tallies.capped)
 }
 
 spec fn dropped_between(before: [Queue], after: [Queue]) -> [Int] {
@@ -171,14 +150,10 @@ spec fn has_run(queue: Queue, earlier: Queue, arrivals: Int, grant: Int) -> Bool
 
 pub fn QueueReplay.summary(self) -> Text {
   all = @queues.map(queue => queue.totals)
-  var text = "summary frames={@frames_done} {unit_counts(all)}\n"
-  for slot, terminal in @network.terminals() {
-    (starved, capped, totals) = (@tallies.starved[slot], @tallies.capped[slot], all[slot])
-    text.add("summary terminal={terminal.id} starved={starved} capped={capped} ")
-    text.add("{unit_counts([totals])} peak={totals.peak} {waits(totals)}\n")
-  }
-
-  text
+  @ledger.summary(" {unit_counts(all)}", slot => {
+    totals = all[slot]
+    " {unit_counts([totals])} peak={totals.peak} {waits(totals)}"
+  })
 }
 
 // Says what became of all the units that arrived at some queues.

@@ -1,5 +1,6 @@
 // Compares the whole output with a model that shares no code with the program.
 import sim
+import ./amounts { max_terminals }
 import ./config
 import ./model { ModelRanging, ModelTerminal, any_terminals, listed, model_grants }
 import ./network { Terminal }

@@ -55,10 +55,6 @@ pub fn Parser.of(network: Network) -> Parser? {
   Parser { ids, network: proof_only(network) }
 }
 
-pub fn parse_generally(network: Network, line: [u8]) -> Rows fails reports.BadReport {
-  rows.narrow_all(reports.parse(network, line))
-}
-
 // Returns each terminal's request, or none if the line is unusual or bad.
 pub simd fn Parser.parse(edit self, line: [u8]) -> Rows? {
   claim never panics

@@ -8,6 +8,10 @@ fn network_of(ids: [Int]) -> Network {
 
 fn parser_for(network: Network) -> Parser { Parser.of(network) else panic("the ids should fit") }
 
+fn parse_generally(network: Network, line: [u8]) -> Rows fails reports.BadReport {
+  rows.narrow_all(reports.parse(network, line))
+}
+
 // Returns whether the vector code read the line itself. If it did, it has to be right.
 fn Parser.reads(edit self, network: Network, line: [u8]) -> Bool {
   requests = @parse(line) else return false
