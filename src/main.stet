@@ -3,11 +3,11 @@
 // Exits with 1 for a bad frame, and with 2 for a bad command line, a configuration that's refused,
 // input that can't be read or output that can't be written.
 import cli
-import cores
 import io
 import system
+import ./block_plan { Plan }
+import ./block_replay
 import ./config
-import ./file_replay
 import ./ledger { BadFrame }
 import ./network { Network }
 import ./pacer { Pacer, Period }
@@ -21,9 +21,6 @@ const default_period = 125us
 
 // A smaller file is done before other cores could be started.
 const min_parallel_bytes = 256 * 1024
-
-// Only one core can write at a time, so more than this would mostly wait.
-const max_cores = 8
 
 // Turns each frame's queue reports into upstream grants. Each line of standard input is one frame,
 // such as `1:300 7:45`, where terminal 1 requests 300 units and terminal 7 requests 45.
@@ -59,8 +56,7 @@ fn replay_input(network: Network, has_queues: Bool, period: Period?) {
   run = Replay(network)
   size = io.stdin().size() else 0  // A pipe or a terminal has none.
   if period is none and size > min_parallel_bytes and io.open_stdin() is some(file) {
-    plan = file_replay.Plan { cores: min(cores.count(), max_cores) }
-    file_replay.run(file, size, run, plan.fitted_to(file_replay.sample_of(file, size), run))
+    block_replay.run(file, size, run, Plan.for_file(file, size, run))
   } else {
     replay_lines(:plain(run), period)
   }

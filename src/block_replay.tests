@@ -11,7 +11,7 @@ const two_terminals = """
   terminal 2 assured 10 maximum 90 weight 3
   """
 
-fn new_replay() -> Replay {
+pub fn new_replay() -> Replay {
   Replay(config.parse(two_terminals) catch e { panic("{e}") })
 }
 
@@ -130,14 +130,4 @@ test "a file that shrinks is an error, after the frames that were read" with sce
       expect result.stdout == "frame=1 grants=1:5,2:0 unused=95 starved= capped=\n"
     },
   )
-}
-
-test "blocks shrink to leave room for their output, but only so far" {
-  plan = Plan { cores: 4 }
-  padded = "1:80 2:20".pad_end(99) + "\n"
-  expect plan.fitted_to(each("", "nonsense", padded.repeat(50)), new_replay()) == plan
-
-  short = plan.fitted_to("1:80 2:20\n".repeat(50), new_replay())
-  expect min_block_bytes < short.block_bytes < short.growth_bytes / 4
-  expect plan.fitted_to("\n".repeat(50), new_replay()).block_bytes == min_block_bytes
 }
