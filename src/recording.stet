@@ -1,26 +1,87 @@
-// Reads the recording on standard input a line at a time. A file is read up to the size that it had
-// at the start, and fails with `changed` if it ends before that.
+// Works out what kind of recording is on standard input, and chooses how to replay it.
+//
+// A large whole file goes to block_replay.stet, unless the replay is paced or has queues. All other
+// input goes to line_replay.stet. Either way, a file is read up to the size that it had at the
+// start, and fails with `changed` if it ends before that.
 import io
 import system { Stdin }
+import ./block_plan { Plan }
+import ./block_replay
+import ./ledger { BadFrame }
+import ./line_replay { LineReplay }
+import ./network { Network }
+import ./pacer { Period }
+import ./replay { Replay }
+import ./reports
 
-// A Reader reuses its buffer, where io.each_stdin_line would allocate for each read.
-pub fn each_line<E>(max_line_bytes: Size, handle: fn([u8]) fails E | io.Error) {
+// A smaller file is done before other cores could be started.
+const min_parallel_bytes = 256 * 1024
+
+type Input =
+  | whole_file(io.File, size: Size)  // Only this kind can be read at any offset.
+  | rest_of_file(size: Int)          // Some has been read already, or it's open for writing too.
+  | stream                           // It's a pipe or a terminal, or can't be told from one.
+
+fn Input.of_stdin() -> Input {
   if io.open_stdin() is some(file) {
-    each_line_of(file, max_line_bytes, handle)
+    size = file.size()
+    :whole_file(file, size)
   } else if file_size() is some(size) {
-    // Some has been read already, or it's open for writing too, so a Reader takes it for a pipe.
-    with Stdin = RestOfFile(size) { io.stdin().each_line(max_line_bytes, handle) }
+    :rest_of_file(size)
   } else {
-    io.stdin().each_line(max_line_bytes, handle)
+    :stream
   }
 }
 
-fn each_line_of<E>(file: io.File, max_line_bytes: Size, handle: fn([u8]) fails E | io.Error) {
-  starting_size = file.size()
-  file.reader().each_line(max_line_bytes, handle) catch io.Error(error) {
-    // A Reader says `busy` for a file that ends early, as well as for one that's really busy.
-    if error.reason is :busy and file.size() < starting_size { fail file.error(:changed) }
-    fail error
+// Writes the grants and the summary.
+pub fn replay(network: Network, has_queues: Bool, period: Period?) fails BadFrame | io.Error {
+  // Queues make each frame depend on the one before, and pacing makes it wait for that one.
+  can_share = not has_queues and period is none
+
+  input = Input.of_stdin()
+  if can_share and input is :whole_file(file, size) and size > min_parallel_bytes {
+    start = Replay(network)
+    block_replay.run(file, size, start, Plan.for_file(file, size, start))
+  } else {
+    var run = LineReplay(network, has_queues, period)
+    io.with_stdout(print => {
+      input.each_line(line => run.run_frame(line, print))
+      print(run.summary())
+    })
+  }
+}
+
+// Handles each line before it waits for the next.
+fn Input.each_line(self, handle: fn([u8]) fails BadFrame | io.Error) {
+  match self {
+    :whole_file(file, size) => read_lines(file.reader(), handle) catch io.Error(error) {
+      // A Reader says `busy` for a file that ends early, as well as for one that's really busy.
+      if error.reason is :busy and file.size() < size { fail file.error(:changed) }
+      fail error
+    }
+    // By itself, a Reader would take this for a pipe.
+    :rest_of_file(size) => with Stdin = RestOfFile(size) { read_lines(io.stdin(), handle) }
+    :stream => read_lines(io.stdin(), handle)
+  }
+}
+
+// Output can be `too_large` as well as a line, so this keeps a handler's errors from the Reader's.
+data HandlerError { error: io.Error }
+
+// A line that's too long is a bad frame. A Reader reuses its buffer, where io.each_stdin_line would
+// allocate for each read.
+fn read_lines(take reader: io.Reader, handle: fn([u8]) fails BadFrame | io.Error) {
+  reader.each_line(reports.max_line_bytes, line => {
+    handle(line) catch io.Error(error) { fail HandlerError { error } }
+  }) catch e {
+    match e {
+      io.Error { reason: :too_large, line_number, .. } => fail BadFrame {
+        number: line_number,
+        report: :line_too_long,
+      }
+      io.Error(error) | HandlerError { error } => fail error
+      BadFrame(bad) => fail bad
+    }
   }
 }
 

@@ -20,6 +20,11 @@ fn redirect(tells_position: Bool) {
   }
 }
 
+fn whole_file() -> Input {
+  Fs.files["frames"] = copy recorded_text.bytes
+  :whole_file(io.open("frames"), recorded_text.size)
+}
+
 fn grow(more: Str) {
   Stdin.input.extend(more)
   Fs.files["frames"].extend(more)
@@ -33,11 +38,11 @@ fn shrink(lost_bytes: Size) {
 // Makes the change after the first line. Returns the lines, and why they stopped, if they did.
 fn lines_read(change: fn()) -> (List<Text>, system.FsError?) {
   var lines = List<Text>()
-  each_line(100, line => {
+  Input.of_stdin().each_line(line => {
     if lines.is_empty() { change() }
     lines.push(line.utf8_lossy())
-  }) catch e {
-    return (lines, e.reason)
+  }) catch io.Error(error) {
+    return (lines, error.reason)
   }
 
   (lines, none)
@@ -78,14 +83,12 @@ test "a file that always has a size of 0 is read to its end" {
 }
 
 test "a file that's cut short has changed, but one that's really busy hasn't" {
-  Fs.files["frames"] = copy recorded_text.bytes
-  expect each_line_of(
-    io.open("frames"),
-    100,
-    _ => io.open_to_write("frames").resize(0),
-  ) fails io.Error { reason: :changed, .. }
+  expect whole_file().each_line(_ => io.open_to_write("frames").resize(0)) fails io.Error {
+    reason: :changed,
+    ..,
+  }
 
-  Fs.files["frames"] = copy recorded_text.bytes
+  input = whole_file()
   Disk.read_at_yielding.answer_next(:failed(:busy))
-  expect each_line_of(io.open("frames"), 100, _ => {}) fails io.Error { reason: :busy, .. }
+  expect input.each_line(_ => {}) fails io.Error { reason: :busy, .. }
 }
