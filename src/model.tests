@@ -1,9 +1,9 @@
-// A model of one frame's grants, which shares no code with the program.
+// A model of a replay's input and of each frame's output, which shares no code with the program.
 import sim
 
 pub data ModelTerminal { id: Int, assured: Int, maximum: Int, weight: Int }
 
-pub fn model_grants(capacity: Int, terminals: [ModelTerminal], requests: [Int]) -> List<Int> {
+fn model_grants(capacity: Int, terminals: [ModelTerminal], requests: [Int]) -> List<Int> {
   all = List.filled_by(terminals.size, i => i)
   assured = all.map(i => min(requests[i], terminals[i].assured))
   var grants = copy assured
@@ -18,6 +18,30 @@ pub fn model_grants(capacity: Int, terminals: [ModelTerminal], requests: [Int]) 
 
   grants
 }
+
+// `starved` and `capped` have ids, and `line` has no ending.
+pub data ModelFrame { grants: List<Int>, starved: List<Int>, capped: List<Int>, line: Text }
+
+pub fn ModelFrame.new(
+  number: Int,
+  capacity: Int,
+  terminals: [ModelTerminal],
+  requests: [Int],
+) -> ModelFrame {
+  grants = model_grants(capacity, terminals, requests)
+  var granted = List<Text>(), starved = List<Int>(), capped = List<Int>()
+  for i, t in terminals {
+    granted.push("{t.id}:{grants[i]}")
+    if grants[i] < min(requests[i], t.maximum) { starved.push(t.id) }
+    if requests[i] > t.maximum and grants[i] == t.maximum { capped.push(t.id) }
+  }
+
+  line = "frame={number} grants={granted.join(",")} unused={capacity - grants.sum()} "
+    + "starved={listed(starved)} capped={listed(capped)}"
+  ModelFrame { grants, starved, capped, line }
+}
+
+fn listed(ids: [Int]) -> Text { ids.map(id => "{id}").join(",") }
 
 pub fn any_terminals(count: Int, first_id: Int) -> List<ModelTerminal> {
   List.filled_by(count, i => {
@@ -52,4 +76,29 @@ pub fn ModelRanging.next_frame(edit self) -> Int {
   @window
 }
 
-pub fn listed(ids: [Int]) -> Text { ids.map(id => "{id}").join(",") }
+// The lines are out of order. Each terminal's ends with the `ending` for its index.
+pub fn config_text(
+  capacity: Int,
+  ranging: ModelRanging,
+  terminals: [ModelTerminal],
+  ending: fn(Int) -> Text,
+) -> Text {
+  var lines: List<Text> = ["capacity {capacity}\n"]
+  lines.insert(Sim.below(2), ranging.config_line)
+  for i, t in reverse terminals {
+    rates = "assured {t.assured} maximum {t.maximum}"
+    lines.push("terminal {t.id} {rates} weight {t.weight}{ending(i)}\n")
+  }
+
+  lines.join("")
+}
+
+// Returns a line of reports in any order, which leaves out the terminals that have no units.
+pub fn shuffled_reports(terminals: [ModelTerminal], units: [Int]) -> Text {
+  var words = List<Text>()
+  for i, t in terminals {
+    if units[i] > 0 { words.insert(Sim.below(words.size + 1), "{t.id}:{units[i]}") }
+  }
+
+  words.join(" ")
+}

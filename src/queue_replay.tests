@@ -1,7 +1,9 @@
 // Compares the whole output with a model that keeps each unit by itself.
 import sim
 import ./config
-import ./model { ModelRanging, ModelTerminal, any_terminals, listed, model_grants }
+import ./model {
+  ModelFrame, ModelRanging, ModelTerminal, any_terminals, config_text, shuffled_reports,
+}
 
 fn QueueReplay.output_for(edit self, line: [u8]) -> Text {
   var out = [u8('?'); queue_line.max_bytes]
@@ -45,14 +47,10 @@ fn Model.any(count: Int, first_id: Int, spare: Int) -> Model {
   }
 }
 
-fn Model.config_text(self) -> Text {
-  var text = "{@ranging.config_line}capacity {@capacity}\n"
-  for i, t in reverse @terminals {
-    text.add("terminal {t.id} assured {t.assured} maximum {t.maximum} weight {t.weight} ")
-    text.add("buffer {@queues[i].buffer} deadline {@queues[i].deadline}\n")
-  }
-
-  text
+fn Model.configuration(self) -> Text {
+  config_text(@capacity, @ranging, @terminals, i => {
+    " buffer {@queues[i].buffer} deadline {@queues[i].deadline}"
+  })
 }
 
 fn Model.line_for(edit self, frame: Int, arrivals: [Int]) -> Text {
@@ -70,31 +68,25 @@ fn Model.line_for(edit self, frame: Int, arrivals: [Int]) -> Text {
   }
 
   requests = @queues.map(q => q.units.size)
-  shared = @capacity - @ranging.next_frame()
-  grants = model_grants(shared, @terminals, requests)
-  var granted = List<Text>(), queued = List<Text>(), expired = List<Text>()
-  var starved = List<Int>(), capped = List<Int>()
+  scheduled = ModelFrame(frame, @capacity - @ranging.next_frame(), @terminals, requests)
+  var queued = List<Text>(), expired = List<Text>()
   for i, t in @terminals {
     edit q = @queues[i]
-    for _ in 0..grants[i] { q.waits.push(frame - q.units.remove(0)) }
+    for _ in 0..scheduled.grants[i] { q.waits.push(frame - q.units.remove(0)) }
     deadline = q.deadline
     lost = q.units.count(arrived_in => frame - arrived_in >= deadline)
     q.units.retain(arrived_in => frame - arrived_in < deadline)
 
-    granted.push("{t.id}:{grants[i]}")
     queued.push("{t.id}:{q.units.size}")
     if lost > 0 { expired.push("{t.id}:{lost}") }
-    if grants[i] < min(requests[i], t.maximum) { starved.push(t.id) }
-    if requests[i] > t.maximum and grants[i] == t.maximum { capped.push(t.id) }
 
     q.requests.push(requests[i])
     q.expired += lost
-    q.starved += Int(starved.has(t.id))
-    q.capped += Int(capped.has(t.id))
+    q.starved += Int(scheduled.starved.has(t.id))
+    q.capped += Int(scheduled.capped.has(t.id))
   }
 
-  "frame={frame} grants={granted.join(",")} unused={shared - grants.sum()} "
-    + "starved={listed(starved)} capped={listed(capped)} "
+  "{scheduled.line} "
     + "queued={queued.join(",")} dropped={dropped.join(",")} expired={expired.join(",")}\n"
 }
 
@@ -118,18 +110,12 @@ fn Model.summary(self, frames: Int) -> Text {
 }
 
 fn expect_the_models_output(take model: Model, frames: Int) {
-  var run = QueueReplay(config.parse(model.config_text()))
+  var run = QueueReplay(config.parse(model.configuration()))
   for frame in 1..=frames {
     most = sim.one_of([1, 4, 40])
     arrivals = model.terminals.map(_ => Sim.below(most))
-    var words = List<Text>()
-    for i, t in model.terminals {
-      if arrivals[i] > 0 {
-        words.insert(Sim.below(words.size + 1), "{t.id}:{arrivals[i]}")
-      }
-    }
-
-    expect run.output_for(words.join(" ")) == model.line_for(frame, arrivals)
+    line = shuffled_reports(model.terminals, arrivals)
+    expect run.output_for(line) == model.line_for(frame, arrivals)
   }
 
   expect run.summary() == model.summary(frames)

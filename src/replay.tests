@@ -2,7 +2,9 @@
 import sim
 import ./amounts { max_terminals }
 import ./config
-import ./model { ModelRanging, ModelTerminal, any_terminals, listed, model_grants }
+import ./model {
+  ModelFrame, ModelRanging, ModelTerminal, any_terminals, config_text, shuffled_reports,
+}
 import ./network { Terminal }
 import ./samples
 
@@ -24,34 +26,15 @@ test "a full network agrees with the model, however long its ids are" (spare: u8
 fn expect_the_models_output(terminals: [ModelTerminal], spare: Int, is_general: Bool) {
   capacity = terminals.sum(t => t.assured) + spare
   var ranging = ModelRanging.any(spare)
-  var text = "capacity {capacity}\n{ranging.config_line}"
-  for t in reverse terminals {
-    text.add("terminal {t.id} assured {t.assured} maximum {t.maximum} weight {t.weight}\n")
-  }
-
-  var run = Replay(config.parse(text))
+  var run = Replay(config.parse(config_text(capacity, ranging, terminals, _ => "")))
   if is_general { run.vectors = none }
   var all_starved = List<Int>(), all_capped = List<Int>()
   for frame in 1..=4 {
     requests = terminals.map(_ => Sim.below(20))
-    shared = capacity - ranging.next_frame()
-    grants = model_grants(shared, terminals, requests)
-    var words = List<Text>(), granted = List<Text>(), starved = List<Int>(), capped = List<Int>()
-    for i, t in terminals {
-      if requests[i] > 0 {
-        words.insert(Sim.below(words.size + 1), "{t.id}:{requests[i]}")
-      }
-
-      granted.push("{t.id}:{grants[i]}")
-      if grants[i] < min(requests[i], t.maximum) { starved.push(t.id) }
-      if requests[i] > t.maximum and grants[i] == t.maximum { capped.push(t.id) }
-    }
-
-    expect run.output_for(words.join(" "))
-      == "frame={frame} grants={granted.join(",")} unused={shared - grants.sum()} "
-        + "starved={listed(starved)} capped={listed(capped)}\n"
-    all_starved += starved
-    all_capped += capped
+    expected = ModelFrame(frame, capacity - ranging.next_frame(), terminals, requests)
+    expect run.output_for(shuffled_reports(terminals, requests)) == "{expected.line}\n"
+    all_starved += expected.starved
+    all_capped += expected.capped
   }
 
   var summary = "summary frames=4\n"
