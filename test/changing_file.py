@@ -4,38 +4,25 @@
 import itertools
 import os
 import random
-import subprocess
 
-with open("pon.conf", "w") as config:
-    print("capacity 100", file=config)
-    print("terminal 1 assured 30 maximum 50 weight 1", file=config)
-    print("terminal 2 assured 10 maximum 90 weight 3", file=config)
+from harness import QUICKLY_PACED, finish, from_pipe, recording, start, write_config
+
+write_config(100, {1: (30, 50, 1), 2: (10, 90, 3)})
 
 HEADER = b"header\n"
-PACED = ["--pace", "--period", "1us"]
-CHANGED = b"grants: standard input: the recording changed during the replay\n"
+CHANGED = "grants: standard input: the recording changed during the replay\n"
 
 
 def replay(frames, change, header=b"", mode="rb", options=()):
     """Returns the exit code, the output and the message, if `change` comes early in the replay."""
-    with open("frames", "wb") as file:
-        file.write(header + frames)
-    with open("frames", mode, buffering=0) as file:
-        file.read(len(header))
-        process = subprocess.Popen(
-            [os.environ["PROGRAM"], *options, "pon.conf"],
-            stdin=file,
-            stdout=subprocess.PIPE,
-            stderr=subprocess.PIPE,
-            bufsize=0,
-            env={**os.environ, "STET_CORES": "2"},
-        )
+    with recording(frames, header, mode) as file:
+        process = start(options, cores=2, stdin=file, bufsize=0)
 
     # The replay has begun, and can't get far until more of its output is read.
-    first = process.stdout.read(1)
+    first = process.stdout.read(1).decode()
     change()
-    rest, message = process.communicate()
-    return process.returncode, first + rest, message
+    code, rest, message = finish(process)
+    return code, first + rest, message
 
 
 def cut_to(size):
@@ -52,20 +39,21 @@ def append(more):
 
 def output_for(frames, options=()):
     """What a replay of just these frames prints, from a pipe."""
-    command = [os.environ["PROGRAM"], *options, "pon.conf"]
-    return subprocess.run(command, input=frames, stdout=subprocess.PIPE, check=True).stdout
+    code, output, message = from_pipe(frames, options)
+    assert code == 0, message
+    return output
 
 
 def expect_stopped(result, whole_output, case):
     code, output, message = result
-    assert code == 2 and b"summary" not in output, (case, code, output[-200:])
+    assert code == 2 and "summary" not in output, (case, code, output[-200:])
     assert message == CHANGED, (case, message)
-    assert output.endswith(b"\n") and whole_output.startswith(output), (case, output[-200:])
+    assert output.endswith("\n") and whole_output.startswith(output), (case, output[-200:])
 
 
 def expect_whole(result, whole_output, case):
     code, output, message = result
-    assert result == (0, whole_output, b""), (case, code, output[-200:], message)
+    assert result == (0, whole_output, ""), (case, code, output[-200:], message)
 
 
 # A script skips a header, and then the log is rotated, or its recorder adds a line and a half.
@@ -84,15 +72,15 @@ assert (code, message) == (2, CHANGED), (code, message)
 rng = random.Random(1)
 ADDITIONS = [b"7", b"\n", b" 1:1\n2:2", b"nonsense\n", b"1:11\n" * 100_000]
 
-for count, options in itertools.product([20_000, 60_000], [[], ["--queues"], PACED]):
+for count, options in itertools.product([20_000, 60_000], [[], ["--queues"], QUICKLY_PACED]):
     lines = [b"1:%d 2:%d" % (rng.randrange(10, 30), rng.randrange(10, 70)) for _ in range(count)]
     for header, mode in itertools.product([b"", HEADER, HEADER * 30_000], ["rb", "r+b"]):
         ending = rng.choice([b"\n", b"\r\n"])
         frames = ending.join(lines) + rng.choice([ending, b""])
         expected = output_for(frames, options)
-        start, end = len(header), len(header + frames)
-        line_end = start + frames.index(b"\n", len(frames) // 2) + 1
-        cuts = [rng.randint(0, start), rng.randrange(start, end), line_end, end - 1]
+        first, end = len(header), len(header + frames)
+        line_end = first + frames.index(b"\n", len(frames) // 2) + 1
+        cuts = [rng.randint(0, first), rng.randrange(first, end), line_end, end - 1]
         additions = rng.sample(ADDITIONS, 2)
 
         for name, change, check in [

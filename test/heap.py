@@ -9,6 +9,8 @@ import shutil
 import subprocess
 import sys
 
+from harness import finish, from_file, from_pipe, start, write_config
+
 # Buffers grow a few times, and just when depends on timing. Each long replay has at least 25 more
 # reads, sleeps or blocks than the short one, so a call for each of those is well over this.
 SLACK = 10
@@ -38,72 +40,52 @@ rng = random.Random(1)
 LINES = [" ".join(f"{id}:{rng.randrange(600)}" for id in range(128)) for _ in range(10)]
 
 
-def write_config(terminals):
-    with open("pon.conf", "w") as config:
-        print("capacity 19440", file=config)
-        for id in range(terminals):
-            print(f"terminal {id} assured 50 maximum 400 weight {id % 8 + 1}", file=config)
+def write_terminals(count):
+    write_config(19440, {id: (50, 400, id % 8 + 1) for id in range(count)})
 
 
 def frames(count):
-    return [LINES[n % len(LINES)].ljust(LINE_BYTES - 1) + "\n" for n in range(count)]
+    return [LINES[n % len(LINES)].ljust(LINE_BYTES - 1).encode() + b"\n" for n in range(count)]
 
 
-def start(stdin, stdout=subprocess.DEVNULL, options=(), cores=1):
-    return subprocess.Popen(
-        [*CALLGRIND, os.environ["PROGRAM"], *options, "pon.conf"],
-        stdin=stdin,
-        stdout=stdout,
-        text=True,
-        env={**os.environ, "STET_CORES": str(cores)},
-    )
-
-
-def heap_calls(process):
-    assert process.wait() == 0
+def heap_calls(result):
+    code, _, message = result
+    assert code == 0, message
     with open("calls") as profile:
         return sum(map(int, HEAP_CALL.findall(profile.read())))
 
 
-def from_file(count, header="", **how):
-    with open("frames", "w") as file:
-        file.writelines([header, *frames(count)])
-    with open("frames", "rb", buffering=0) as file:
-        file.read(len(header))
-        return heap_calls(start(file, **how))
+def calls_for(count, source=from_file, cores=1, **how):
+    reports = b"".join(frames(count))
+    result = source(reports, cores=cores, under=CALLGRIND, stdout=subprocess.DEVNULL, **how)
+    return heap_calls(result)
 
 
-def from_full_pipe(count):
-    process = start(subprocess.PIPE)
-    process.communicate("".join(frames(count)))
-    return heap_calls(process)
-
-
-def from_live_pipe(count):
-    process = start(subprocess.PIPE, stdout=subprocess.PIPE)
+def live_calls_for(count):
+    process = start(cores=1, under=CALLGRIND)
     for line in frames(count):
-        print(line, end="", file=process.stdin, flush=True)
-        assert process.stdout.readline().startswith("frame=")
-    process.communicate()
-    return heap_calls(process)
+        process.stdin.write(line)
+        process.stdin.flush()
+        assert process.stdout.readline().startswith(b"frame=")
+    return heap_calls(finish(process))
 
 
-def check(name, replay, short, long):
-    few, many = replay(short), replay(long)
+def check(name, replay, short, long, **how):
+    few, many = replay(short, **how), replay(long, **how)
     print(f"{name}: {few} calls for {short} frames, and {many} for {long}")
     assert many <= few + SLACK
 
 
 # Reading a line of the configuration does allocate, which shows that the calls are being counted.
-write_config(terminals=0)
-without_terminals = from_file(0)
-write_config(terminals=128)
-assert from_file(0) >= without_terminals + 128
+write_terminals(0)
+without_terminals = calls_for(0)
+write_terminals(128)
+assert calls_for(0) >= without_terminals + 128
 
-check("a live pipe", from_live_pipe, 10, 60)
-check("a full pipe", from_full_pipe, 20, 200)
-check("paced", lambda count: from_file(count, options=["--pace", "--period", "30ms"]), 10, 60)
-check("blocks on one core", from_file, 64, 512)
-check("blocks on two cores", lambda count: from_file(count, cores=2), 64, 512)
-check("after a header", lambda count: from_file(count, header="header\n"), 20, 200)
-check("queues from a file", lambda count: from_file(count, options=["--queues"]), 200, 1200)
+check("a live pipe", live_calls_for, 10, 60)
+check("a full pipe", calls_for, 20, 200, source=from_pipe)
+check("paced", calls_for, 10, 60, options=["--pace", "--period", "30ms"])
+check("blocks on one core", calls_for, 64, 512)
+check("blocks on two cores", calls_for, 64, 512, cores=2)
+check("after a header", calls_for, 20, 200, header=b"header\n")
+check("queues from a file", calls_for, 200, 1200, options=["--queues"])

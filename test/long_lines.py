@@ -3,33 +3,10 @@
 # arrive, a line of up to 1 MiB is a frame, and a longer one is refused after the frames before it.
 import itertools
 import os
-import subprocess
 
-MIB = 1 << 20
+from harness import MIB, open_as, run_measured, write_config, write_frames
 
-with open("pon.conf", "w") as config:
-    print("capacity 10\nterminal 1 assured 2 maximum 5 weight 1", file=config)
-
-
-def replay(source, options):
-    """Returns the exit code, the output and the message for the file `frames`."""
-    with open("frames") as file, open("grants", "w+") as grants, open("errors", "w+") as errors:
-        cat = source == "pipe" and subprocess.Popen("cat", stdin=file, stdout=subprocess.PIPE)
-        process = subprocess.Popen(
-            [os.environ["PROGRAM"], *options, "pon.conf"],
-            stdin=cat.stdout if cat else file,
-            stdout=grants,
-            stderr=errors,
-        )
-        _, status, usage = os.wait4(process.pid, 0)
-        if cat:
-            cat.stdout.close()
-            cat.wait()
-
-        assert usage.ru_maxrss * 1024 < 64 * MIB, f"it took {usage.ru_maxrss // 1024} MB"
-        grants.seek(0)
-        errors.seek(0)
-        return os.waitstatus_to_exitcode(status), grants.read(), errors.read()
+write_config(10, {1: (2, 5, 1)})
 
 
 def expect(frames, is_refused):
@@ -42,13 +19,10 @@ def expect(frames, is_refused):
         expected = (0, output + summary, "")
 
     for source, options in [("file", []), ("file", ["--pace"]), ("pipe", [])]:
-        result = replay(source, options)
+        with open_as(source, "frames") as stdin:
+            result, memory = run_measured(stdin, options)
+        assert memory < 64 * MIB, f"it took {memory // MIB} MB"
         assert result == expected, (source, options, result)
-
-
-def write_frames(*parts):
-    with open("frames", "wb") as file:
-        file.writelines(parts)
 
 
 # A recorder made room for its file, and stopped after one frame.

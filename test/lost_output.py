@@ -3,29 +3,24 @@
 # happens, however the frames arrive and however the recording ends. A limit on the size of the
 # output file stands in for a disk that fills up.
 import itertools
-import os
 import resource
-import subprocess
 
-with open("pon.conf", "w") as config:
-    print("capacity 10\nterminal 1 assured 2 maximum 5 weight 1 deadline 0", file=config)
+from harness import MIB, QUICKLY_PACED, from_file, from_pipe, write_config
+
+write_config(10, {1: (2, 5, 1, None, 0)})  # The deadline is 0.
 
 
 def replay(frames, source, options, room):
     """Returns the exit code, the output and the message, with `room` bytes for the output."""
-    with open("frames", "w") as file:
-        file.write(frames)
-    with open("frames") as file, open("grants", "w") as grants:
-        run = subprocess.run(
-            [os.environ["PROGRAM"], *options, "pon.conf"],
-            **({"stdin": file} if source == "file" else {"input": frames}),
+    with open("grants", "w") as grants:
+        code, _, message = source(
+            frames.encode(),
+            options,
             stdout=grants,
-            stderr=subprocess.PIPE,
-            text=True,
             preexec_fn=lambda: resource.setrlimit(resource.RLIMIT_FSIZE, (room, room)),
         )
     with open("grants") as grants:
-        return run.returncode, grants.read(), run.stderr
+        return code, grants.read(), message
 
 
 def model_output(count, has_queues, has_summary):
@@ -45,13 +40,13 @@ def model_output(count, has_queues, has_summary):
 
 for count, source, options, last_line in itertools.product(
     [1, 6000],  # The longer file is replayed in blocks.
-    ["file", "pipe"],
-    [[], ["--pace", "--period", "1us"], ["--queues"]],
-    ["", "nonsense\n", "9:1\n", " " * 2**20 + "\n"],
+    [from_file, from_pipe],
+    [[], QUICKLY_PACED, ["--queues"]],
+    ["", "nonsense\n", "9:1\n", " " * MIB + "\n"],
 ):
     frames = ("1:7".ljust(99) + "\n") * count + last_line
     output = model_output(count, "--queues" in options, has_summary=not last_line)
-    case = (count, source, options, last_line[:20])
+    case = (count, source.__name__, options, last_line[:20])
     code, written, _ = replay(frames, source, options, len(output))
     assert (code, written) == (1 if last_line else 0, output), (case, code)
 
@@ -61,11 +56,5 @@ for count, source, options, last_line in itertools.product(
         assert written == output[:room], (case, room)
 
 with open("/dev/full", "w") as full:
-    run = subprocess.run(
-        [os.environ["PROGRAM"], "pon.conf"],
-        input="1:7\nnonsense\n",
-        stdout=full,
-        stderr=subprocess.PIPE,
-        text=True,
-    )
-assert (run.returncode, run.stderr) == (2, "grants: standard output: the disk is full\n"), run
+    code, _, message = from_pipe(b"1:7\nnonsense\n", stdout=full)
+assert (code, message) == (2, "grants: standard output: the disk is full\n"), (code, message)
