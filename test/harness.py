@@ -4,8 +4,19 @@ import os
 import subprocess
 
 MIB = 1 << 20
+MOST = 2**32 - 1
+LONG_IDS = range(MOST - 127, MOST + 1)
 QUICKLY_PACED = ["--pace", "--period", "1us"]
 TERMINAL_FIELDS = ["assured", "maximum", "weight", "buffer", "deadline"]
+
+
+def by_long_id(values):
+    return dict(zip(LONG_IDS, values))
+
+
+def grants_in(line):
+    """Returns the units that a frame's line of output grants, in order."""
+    return [int(grant.split(":")[1]) for grant in line.split()[1].split(",")]
 
 
 def write_config(capacity, terminals, ranging=None):

@@ -6,7 +6,9 @@ import heapq
 import os
 import random
 import signal
-import subprocess
+
+from harness import from_file, from_pipe, write_config
+from model import listed, model_lines
 
 CAPACITY = 4000
 TIERS = [(4, 80, 1), (12, 240, 2), (30, 600, 4), (60, 1600, 10)]
@@ -32,29 +34,15 @@ def model_grants(capacity, requests):
             grants[id] += 1
             join_queue(id)
 
-    starved = [id for id in terminals if grants[id] < usable[id]]
-    capped = [id for id in terminals if grants[id] == usable[id] < requests.get(id, 0)]
-    return grants, starved, capped
+    return grants
 
 
-def model_output(frames, window=0, ranging_frames=()):
-    lines, all_starved, all_capped = [], [], []
+def expected_lines(frames, window=0, ranging_frames=()):
+    scheduled = []
     for number, requests in enumerate(frames, 1):
         capacity = CAPACITY - window if number in ranging_frames else CAPACITY
-        grants, starved, capped = model_grants(capacity, requests)
-        lines.append(
-            f"frame={number} grants={','.join(f'{id}:{n}' for id, n in grants.items())} "
-            f"unused={capacity - sum(grants.values())} "
-            f"starved={','.join(map(str, starved))} capped={','.join(map(str, capped))}\n"
-        )
-        all_starved += starved
-        all_capped += capped
-
-    lines.append(f"summary frames={len(frames)}\n")
-    for id in terminals:
-        starved, capped = all_starved.count(id), all_capped.count(id)
-        lines.append(f"summary terminal={id} starved={starved} capped={capped}\n")
-    return lines
+        scheduled.append((capacity, requests, model_grants(capacity, requests)))
+    return model_lines(terminals, scheduled)
 
 
 def any_frame():
@@ -65,71 +53,52 @@ def any_frame():
     return {id: rng.randint(0, rng.choice(most)) for id in reporting}
 
 
-def replay(lines, cores=4, stdout=subprocess.PIPE, lines_already_read=0):
-    with open("frames", "w", encoding="utf-8") as file:
-        file.write("\ufeff" + "\n".join(lines))
-    with open("frames", "rb", buffering=0) as file:
-        for _ in range(lines_already_read):
-            file.readline()
-
-        return subprocess.run(
-            [os.environ["PROGRAM"], "pon.conf"],
-            stdin=file,
-            stdout=stdout,
-            stderr=subprocess.PIPE,
-            text=True,
-            env={**os.environ, "STET_CORES": str(cores)},
-        )
+def replay(lines, cores=4, lines_already_read=0, **how):
+    parts = ("\ufeff" + "\n".join(lines)).encode().splitlines(keepends=True)
+    header, rest = b"".join(parts[:lines_already_read]), b"".join(parts[lines_already_read:])
+    return from_file(rest, header=header, cores=cores, **how)
 
 
-with open("pon.conf", "w") as config:
-    print("capacity", CAPACITY, file=config)
-    for id, (assured, maximum, weight) in terminals.items():
-        print(f"terminal {id} assured {assured} maximum {maximum} weight {weight}", file=config)
+write_config(CAPACITY, terminals)
 
 # The idle frames overflow a block's output, and the padded line spans several blocks.
 frames = [any_frame() for _ in range(700)] + [{}] * 1000 + [any_frame() for _ in range(700)]
-lines = [" ".join(f"{id}:{n}" for id, n in frame.items()) for frame in frames]
+lines = [listed(frame, " ") for frame in frames]
 lines[300] = lines[300].replace(" ", " " * 5000)
-expected = model_output(frames)
+expected = expected_lines(frames)
 
 for cores in [1, 2, 4, 8]:
-    run = replay(lines, cores)
-    assert (run.returncode, run.stdout, run.stderr) == (0, "".join(expected), "")
+    assert replay(lines, cores) == (0, "".join(expected), "")
 
 # A script has skipped a header. Its second line would pass for a frame if it were read again.
 header = ["recorded on line card 3", lines[0]]
-run = replay(header + lines, lines_already_read=2)
-assert (run.returncode, run.stdout, run.stderr) == (0, "".join(expected), "")
+assert replay(header + lines, lines_already_read=2) == (0, "".join(expected), "")
 
 # What it has skipped is most of the file, and frames are numbered from where it stopped.
-run = replay(lines[:600] + lines[:5] + ["nonsense"], lines_already_read=600)
-assert (run.returncode, run.stdout) == (1, "".join(expected[:5]))
-assert run.stderr.startswith("grants: frame 6: expected ID:UNITS")
+code, output, message = replay(lines[:600] + lines[:5] + ["nonsense"], lines_already_read=600)
+assert (code, output) == (1, "".join(expected[:5]))
+assert message.startswith("grants: frame 6: expected ID:UNITS")
 
-run = replay(lines[:1900] + ["2000:1"] + lines[:100] + ["nonsense"] + lines)
-assert (run.returncode, run.stdout) == (1, "".join(expected[:1900]))
-assert run.stderr == "grants: frame 1901: terminal 2000 isn't in the configuration\n"
+code, output, message = replay(lines[:1900] + ["2000:1"] + lines[:100] + ["nonsense"] + lines)
+assert (code, output) == (1, "".join(expected[:1900]))
+assert message == "grants: frame 1901: terminal 2000 isn't in the configuration\n"
 
 with open("/dev/full", "w") as full:
-    run = replay(lines, stdout=full)
-assert (run.returncode, run.stderr) == (2, "grants: standard output: the disk is full\n")
+    code, _, message = replay(lines, stdout=full)
+assert (code, message) == (2, "grants: standard output: the disk is full\n")
 
 reader, writer = os.pipe()
 os.close(reader)
-run = replay(lines, stdout=writer)
-assert (run.returncode, run.stderr) == (-signal.SIGPIPE, "")
+code, _, message = replay(lines, stdout=writer)
+assert (code, message) == (-signal.SIGPIPE, "")
 
 # The window leaves just the assured rates. Each core has to find the ranging frames in its blocks.
 window = CAPACITY - sum(assured for assured, _, _ in terminals.values())
-with open("pon.conf", "a") as config:
-    print(f"ranging {window} every 7", file=config)
+write_config(CAPACITY, terminals, ranging=(window, 7))
 
-expected = "".join(model_output(frames, window, range(7, len(frames) + 1, 7)))
-runs = [replay(lines, cores) for cores in [1, 2, 4, 8]]
-runs.append(replay(header + lines, lines_already_read=2))
-for options in [[], ["--pace"]]:
-    command = [os.environ["PROGRAM"], *options, "pon.conf"]
-    runs.append(subprocess.run(command, input="\n".join(lines), capture_output=True, text=True))
-for run in runs:
-    assert (run.returncode, run.stdout, run.stderr) == (0, expected, "")
+expected = "".join(expected_lines(frames, window, range(7, len(frames) + 1, 7)))
+results = [replay(lines, cores) for cores in [1, 2, 4, 8]]
+results.append(replay(header + lines, lines_already_read=2))
+results += [from_pipe("\n".join(lines).encode(), options) for options in [[], ["--pace"]]]
+for result in results:
+    assert result == (0, expected, "")

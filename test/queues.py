@@ -4,13 +4,13 @@
 # the program gives without --queues for the same requests, which test/limits.py checks.
 import os
 import random
-import subprocess
 from collections import Counter, deque
 from fractions import Fraction
 
-MOST = 2**32 - 1
-IDS = range(MOST - 127, MOST + 1)
-PROGRAM = os.environ["PROGRAM"]
+from harness import LONG_IDS, MOST, by_long_id, grants_in, write_config
+from harness import finish, from_file, from_pipe, start
+from model import listed
+
 COUNTS = ["arrived", "granted", "dropped", "expired", "queued"]
 
 
@@ -55,48 +55,39 @@ def unit_counts(queues):
     return " ".join(f"{name}={sum(queue.counts[name] for queue in queues)}" for name in COUNTS)
 
 
-def listed(amounts, separator=",", with_zeros=False):
-    return separator.join(f"{id}:{n}" for id, n in zip(IDS, amounts) if n or with_zeros)
+def without_zeros(amounts):
+    return {id: n for id, n in by_long_id(amounts).items() if n}
 
 
 def model_output(terminals, frames):
     queues, lines = [Queue(*terminal[3:]) for terminal in terminals], []
-    plain = subprocess.Popen(
-        [PROGRAM, "pon.conf"], stdin=subprocess.PIPE, stdout=subprocess.PIPE, text=True
-    )
+    plain = start()
     for frame, arrivals in enumerate(frames, 1):
-        dropped = [queue.admit(frame, n) for queue, n in zip(queues, arrivals)]
-        print(listed((queue.counts["queued"] for queue in queues), " "), file=plain.stdin, flush=True)
-        line = plain.stdout.readline().rstrip("\n")
-        grants = [int(grant.split(":")[1]) for grant in line.split()[1].split(",")]
-        expired = [queue.serve(frame, n) for queue, n in zip(queues, grants)]
-        queued = listed((queue.counts["queued"] for queue in queues), with_zeros=True)
+        dropped = without_zeros([queue.admit(frame, n) for queue, n in zip(queues, arrivals)])
+        requests = without_zeros(queue.counts["queued"] for queue in queues)
+        plain.stdin.write(listed(requests, " ").encode() + b"\n")
+        plain.stdin.flush()
+        line = plain.stdout.readline().decode().rstrip("\n")
+        grants = grants_in(line)
+        expired = without_zeros([queue.serve(frame, n) for queue, n in zip(queues, grants)])
+        queued = listed(by_long_id(queue.counts["queued"] for queue in queues))
         lines.append(f"{line} queued={queued} dropped={listed(dropped)} expired={listed(expired)}\n")
 
-    first, *rest = plain.communicate()[0].splitlines()
+    _, summary, _ = finish(plain)
+    first, *rest = summary.splitlines()
     lines.append(f"{first} {unit_counts(queues)}\n")
     return "".join(lines + [f"{line} {queue.summary()}\n" for line, queue in zip(rest, queues)])
 
 
-def check(capacity, terminals, frames, ranging_line=""):
+def check(capacity, terminals, frames, ranging=None):
     """Returns the output. A terminal is (assured, maximum, weight, buffer, deadline)."""
-    with open("pon.conf", "w") as config:
-        print("capacity", capacity, file=config)
-        print(ranging_line, file=config)
-        for id, terminal in zip(IDS, terminals):
-            fields = zip(["assured", "maximum", "weight", "buffer", "deadline"], terminal)
-            print("terminal", id, *(f"{name} {n}" for name, n in fields), file=config)
-
-    recording = "\ufeff" + "\r\n".join(listed(frame, " ", with_zeros=True) for frame in frames)
-    with open("frames", "wb") as file:
-        file.write(recording.encode())
-
+    write_config(capacity, by_long_id(terminals), ranging)
+    reports = "\ufeff" + "\r\n".join(listed(by_long_id(frame), " ") for frame in frames)
     expected = model_output(terminals, frames)
     for options in [[], ["--pace"]]:
-        with open("frames") as file:
-            for source in [{"stdin": file}, {"input": recording.encode()}]:
-                output = subprocess.check_output([PROGRAM, "--queues", *options, "pon.conf"], **source)
-                assert output.decode() == expected, (options, list(source))
+        for source in [from_file, from_pipe]:
+            result = source(reports.encode(), ["--queues", *options])
+            assert result == (0, expected, ""), (options, source.__name__)
     return expected
 
 
@@ -109,7 +100,7 @@ rng = random.Random(1)
 for capacity in [19440, MOST]:
     share = capacity // 128
     terminals = []
-    for _ in IDS:
+    for _ in LONG_IDS:
         assured = rng.choice([0, rng.randrange(share)])
         maximum = rng.choice([assured, share, MOST])
         buffer = rng.choice([0, rng.randrange(20 * share), MOST, MOST, MOST])
@@ -117,11 +108,11 @@ for capacity in [19440, MOST]:
         terminals.append((assured, maximum, rng.choice([1, 7, 65535]), buffer, deadline))
 
     loads = [4 * share] * 1300 + [1] * 1000 + [MOST] * 5 + [share] * 200
-    output = check(capacity, terminals, [[rng.randrange(load) for _ in IDS] for load in loads])
+    output = check(capacity, terminals, [[rng.randrange(load) for _ in LONG_IDS] for load in loads])
     assert os.path.getsize("frames") > 1 << 20 and "max_wait=1000" in output
 
 # Ranging frames leave just the assured rates, which changes what waits and what's lost.
 spare = MOST - sum(terminal[0] for terminal in terminals)
-frames = [[rng.randrange(2 * share) for _ in IDS] for _ in range(300)]
-ranged = check(MOST, terminals, frames, f"ranging {spare} every 3")
+frames = [[rng.randrange(2 * share) for _ in LONG_IDS] for _ in range(300)]
+ranged = check(MOST, terminals, frames, ranging=(spare, 3))
 assert os.path.getsize("frames") > 1 << 19 and ranged != check(MOST, terminals, frames)
