@@ -87,7 +87,6 @@ fn put_losses(edit out: [u8], edit at: Size, network: Network, losses: [Units]) 
   start = at
   for slot, terminal in network.terminals() {
     invariant at <= start + 22 * slot
-    invariant out[..at] == (old out)[..start] + loss_list(network.terminals(), losses, slot)
 
     if losses[slot] == 0 { continue }
     if at > start { put(edit out, edit at, ",") }

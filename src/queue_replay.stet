@@ -127,8 +127,6 @@ fn run_queues(edit queues: [Queue], arrivals: Amounts, grants: Amounts) -> Field
 
   var fields = Fields {}
   for slot in 0..queues.size {
-    invariant every i in slot..queues.size { queues[i] == (old queues)[i] }
-
     // The earlier queues have had their frame.
     invariant every i in 0..slot { has_run(queues[i], (old queues)[i], arrivals[i], grants[i]) }
 

@@ -31,8 +31,6 @@ inline fn Vectors.run_frame(edit self, edit ledger: Ledger, line: [u8], edit out
   requests = @parser.parse(line) else rows.narrow_all(ledger.parse(line))
   capacity = ledger.capacity()
   schedule = @rates.schedule(u16(capacity), requests)
-  prove reports.parse(ledger.network, line) returns full
-    and schedule.is_for(ledger.network, capacity, full)
   @layout.write(edit out, ledger.frame_number, proof_only(capacity), schedule, edit ledger.tallies)
 }
 

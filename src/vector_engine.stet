@@ -10,7 +10,7 @@ import ./amounts { Amounts, Units, max_terminals }
 import ./bids { goes_before }
 import ./engine
 import ./network { Network, Terminal }
-import ./outcome { Outcome }
+import ./outcome
 import ./rows { Rows, SlotSet, lanes, narrow, row_count, row_size, too_large }
 
 // A number of rounds in fixed point, with 16 bits for the fraction.
@@ -247,9 +247,10 @@ inline fn Rates.hand_out(
   while left > 0 {
     invariant left >= 0 and lanes(shares).sum() + left == lanes(start).sum() + units
 
-    // All the units that are due by `time` have gone out. Only the last pass can leave some of
-    // those that are tied, and it serves the lowest ids.
+    // All the units that are due by `time` have gone out.
     invariant @is_cut_at(wanted, shares, time, time + Int(left > 0))
+
+    // Only the last pass can leave some of those that are tied, and it serves the lowest ids.
     invariant @are_ties_settled(wanted, shares, time)
     invariant left == 0 or @are_next_due(wanted, shares, due, round_start)
     decreases left
@@ -261,7 +262,6 @@ inline fn Rates.hand_out(
     tied = SlotSet.of((r, k) => due[r][k] == now)
     winners = if tied.size() <= left { tied } else { tied.first(left) }
     prove every slot, ticks in lanes(due) { tied.members()[slot] == (ticks == now) }
-    prove tied.size() > 0
     spec before = shares
     left -= winners.size()
     shares = rows.filled_by((r, k) => {

@@ -157,8 +157,6 @@ inline fn scan_chunk(
     prove chunk.load_le32(end - at - tail_bytes) == text.load_le32(end - tail_bytes)
   }
 
-  prove every i in 0..count { tails[i] == (old tails)[i] }
-
   count + found
 }
 

@@ -111,7 +111,6 @@ proof fn reads_number(line: [u8], text: [u8], shift: Int, last: Int, numbers: [u
 
   digits_end_no_numbers(text, start, end)
   short_number(text, start, end)
-  prove line[start + shift..end + shift] == text[start..end]
 }
 
 spec fn are_pairs(listed: [Report], numbers: [u16], first: Int) -> Bool {
@@ -163,8 +162,6 @@ proof fn Parser.has_the_requests(
   require reports.reports_from(line, 0) == listed, are_pairs(listed, numbers, 0)
   require are_matched(lanes(@ids), numbers, listed.size, lanes(requests))
   claim rows.narrows(reports.parse(@network, line), requests)
-
-  prove reports.are_acceptable(@network, listed)
 }
 
 proof fn reads_the_noted(

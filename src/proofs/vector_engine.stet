@@ -333,11 +333,6 @@ proof fn Rates.is_the_engines(
   claim schedule.is_for(@network, capacity, requests)
 
   @grants_are_the_engines(capacity, requests, usable, grants)
-  prove every slot, terminal in @network.terminals() {
-    ending = Outcome.of(terminal, requests[slot], lanes(grants)[slot])
-    schedule.starved.members()[slot] == (ending == :starved)
-      and schedule.capped.members()[slot] == (ending == :capped)
-  }
 
   prove every slot in @network.count..max_terminals {
     not schedule.starved.members()[slot] and not schedule.capped.members()[slot]
