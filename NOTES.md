@@ -27,12 +27,6 @@ With `--queues`, those hold with a terminal's whole queue as its request, and so
 13. No unit is granted after its deadline, or ahead of an older one in its queue.
 
 ## Other rules
-- Surplus is shared in proportion to weight. Each unit goes to the terminal with the highest
-  weight / (surplus units it has in this frame + 1), and a tie goes to the lowest id.
-- A terminal is starved in a frame if it got less than both its request and its maximum. It's capped
-  if it got its maximum and had asked for more. It can't be both in one frame.
-- Credit toward a unit doesn't carry over, so the same terminal wins the same tie in every frame. A
-  request that isn't met only carries over with `--queues`.
 - A configuration is also refused if it lists an id twice, has no capacity or two, has two `ranging`
   lines, or gives a terminal an assured rate above its maximum. It may have no terminals.
 - A terminal's fields come in the order that README.md shows, and all but `buffer` and `deadline`
@@ -42,7 +36,7 @@ With `--queues`, those hold with a terminal's whole queue as its request, and so
   second `ranging` line or a window that doesn't fit, "carriage return" for a CR that would hide
   text, "UTF-8" for bytes that aren't UTF-8, and "1048576" for a file or a pipe that's too long.
 - Only LF or CR LF ends a line, in the configuration or the recording, and a last line needs no
-  ending. Outside a comment, a lone CR is a space.
+  ending. Outside a comment, a lone CR is a space. A byte order mark at the start is skipped.
 - A recording has no comments, so a frame's number is always its line number.
 - If the start of standard input has already been read, as by a script that skips a header, the
   replay takes only the rest, a line at a time. The first line of that is frame 1, and ranging

@@ -1,16 +1,25 @@
 # Per-frame grant engine
 
-Replays recorded queue reports through the upstream scheduler of a passive optical network, and
-prints each frame's grants. Every terminal first gets the lesser of its request and its assured
-rate, and the rest of the frame is shared in proportion to weight. NOTES.md says exactly how.
+This program replays recorded traffic through the upstream scheduler of a passive optical network,
+so that an engineer can see what a configuration would do before changing the live scheduler.
 
-## Running it
+In such a network, each subscriber has a device called a *terminal*, and all the terminals take
+turns to send on one fiber. Time is cut into *frames*, 8,000 to a second, and each frame has room
+for a fixed number of units of data, which is its *capacity*. For each frame, a terminal reports how
+many units it would like to send. That's its *request*, and the scheduler answers with a *grant* of
+how many it may send.
+
+## Replaying a recording
+
+Build the program, and run it with a configuration file and a recording on standard input.
 
     stet build -o tmp/grants
     tmp/grants examples/pon.conf < examples/frames.txt
 
-The configuration has a capacity and up to 128 terminals, in up to 1048576 bytes. Ids, rates and
-requests are whole numbers from 0 to 4294967295, and weights are from 1 to 65535.
+The configuration gives the capacity, and a line for each terminal that begins with its id. A
+terminal's *assured rate* is how many units it can count on in every frame, and its *maximum* is the
+most that it's ever granted in one. Its *weight* sets its share of what the assured rates leave. A
+comment runs from `#` to the end of its line.
 
     # The capacity and the rates are in grant units per frame.
     capacity 100
@@ -18,19 +27,14 @@ requests are whole numbers from 0 to 4294967295, and weights are from 1 to 65535
     terminal 2 assured 10 maximum 90 weight 3
     terminal 7 assured 0 maximum 100 weight 1
 
-A comment runs from `#` to the next LF, and needn't be UTF-8, as the rest must. An editor may show a
-lone CR as the end of a line, so the configuration is refused if a CR in a comment is followed by
-anything but spaces, tabs and CRs.
-
-Each line of standard input is one frame of `ID:UNITS` reports. A terminal that doesn't report
-requests nothing, so an empty line is an idle frame. A line can have up to 1 MiB, with its ending.
+Each line of the recording is one frame's reports, which are written as `ID:UNITS`. A terminal that
+doesn't report requests nothing, so an empty line is an idle frame.
 
     1:80 2:20 7:5
 
     1:99 2:99 7:99
 
-The output has a line for each frame, and then the number of frames in which each terminal was
-*starved* (held back by a full frame) or *capped* (held back by its maximum).
+The program prints a line for each frame, and then a summary.
 
     frame=1 grants=1:50,2:20,7:5 unused=25 starved= capped=1
     frame=2 grants=1:0,2:0,7:0 unused=100 starved= capped=
@@ -40,38 +44,41 @@ The output has a line for each frame, and then the number of frames in which eac
     summary terminal=2 starved=1 capped=0
     summary terminal=7 starved=1 capped=0
 
-`--pace` writes a frame every 125 µs, or at another `--period`:
+A terminal is *starved* in a frame if it got less than both its request and its maximum, because the
+frame was full. It's *capped* if it got its maximum and had asked for more. A frame's line lists the
+ids of those terminals, and the summary counts the frames in which each was starved or capped.
+
+The program exits with 1 for a bad frame, and with 2 for a bad option, a configuration that's
+refused, input that can't be read or output that can't be written. Lost output gives 2 even if
+there's a bad frame too.
+
+## How a frame is shared
+
+First, every terminal gets the lesser of its request and its assured rate. There's always room for
+that, since a configuration is refused if its assured rates add up to more than the capacity.
+
+What's left is the *surplus*. It's shared as if it were handed out one unit at a time, among the
+terminals that have reached neither their request nor their maximum. Each unit goes to the one with
+the highest weight / (surplus units it has in this frame + 1), and a tie goes to the lowest id.
+
+In frame 3 above, the assured rates take 40 units. The weights of 1, 3 and 1 split the other 60 into
+12, 36 and 12.
+
+Each frame is shared afresh. No credit toward a unit carries over, so the same terminal wins the
+same tie every time. A request that isn't met only carries over with `--queues`.
+
+## Pacing
+
+A replay runs as fast as it can. With `--pace` it writes a frame every 125 µs, as the real network
+would, or at another `--period`.
 
     tmp/grants --pace --period 500ms examples/pon.conf < examples/frames.txt
-
-It exits with 1 for a bad frame, and with 2 for a bad option, a configuration that's refused, input
-that can't be read or output that can't be written. Lost output gives 2 even if there's a bad frame
-too.
-
-## A recording that changes
-
-A file is replayed up to the size that it had at the start, even if it's still growing. If it's cut
-short before it has all been read, the replay ends with exit 2 and no summary, and says that the
-recording changed. Every frame until then is from a whole line.
-
-That also holds if a script has read a header first, or the file is opened with `<>`. The program
-then needs /dev/stdin for the file's size, and Linux's /proc/self/fdinfo/0 for how much has been
-read, so there are two limits.
-
-- Without /proc/self/fdinfo/0, or if the file was empty, the place to stop can't be known. A file
-  that grows then ends with exit 2 and no summary too, before any added frame.
-- Where /dev/stdin can't be looked up, as on Linux with no /proc, such a file can't be told from a
-  pipe. It's read to its end, and no change is noticed.
-
-However it's opened, a file that's overwritten, or is cut and then grows back past the place being
-read, can give a mix of the old and the new.
 
 ## Ranging
 
 The configuration may have one `ranging` line, anywhere in it, which keeps part of some frames quiet
 so that new terminals can announce themselves. `ranging 40 every 8000` keeps a *window* of 40 units
-back in frames 8000, 16000 and so on, counting idle frames. The window is from 0 to 4294967295
-units, and the interval from 1 to 4294967295 frames.
+back in frames 8000, 16000 and so on, counting idle frames. The 8000 is its *interval*.
 
     capacity 100
     ranging 40 every 2
@@ -98,14 +105,14 @@ add up to more than the capacity.
 
 With `--queues`, a report gives the units that newly arrived at a terminal, and those that aren't
 granted wait in its queue. A terminal's line may end with `buffer N`, `deadline N` or both, in that
-order. The buffer is in units, up to 4294967295, and the deadline is in frames, up to 1000. Each
-can be 0, and defaults to its largest value.
+order. The *buffer* is how many units its queue can hold, and defaults to 4294967295. The *deadline*
+is how many frames a unit may wait, and defaults to 1000.
 
     capacity 100
     terminal 1 assured 3 maximum 3 weight 1 buffer 12 deadline 2
     terminal 2 assured 0 maximum 5 weight 1 deadline 0
 
-In every frame, even an idle one:
+Every frame takes these four steps, even if it's idle or has a ranging window.
 
 1. Arrivals join the back of the queue, as many as fit in the buffer. The rest are *dropped*.
 2. Each terminal requests its whole queue, and gets its grant by the usual rules.
@@ -128,6 +135,48 @@ In the summary, `arrived` includes dropped units, `queued` is what's left when t
 `peak` is the largest request. `mean_wait` and `max_wait` cover granted units only, and are `none`
 if there weren't any. The mean is per unit, to two decimals, and a half rounds up.
 
+## Limits
+
+### Sizes and numbers
+
+- A network can have up to 128 terminals.
+- Ids, the capacity, rates, requests, buffers and the ranging window are whole numbers from 0 to
+  4294967295. The ranging interval is from 1 to 4294967295, a weight is from 1 to 65535, and a
+  deadline is from 0 to 1000.
+- A configuration can have up to 1048576 bytes (1 MiB). So can a line of the recording, with its
+  ending.
+
+### The configuration's text
+
+- The configuration has to be UTF-8, except in its comments.
+- A comment runs to the next LF, but an editor may show a lone CR as the end of a line. So the
+  configuration is refused if a CR in a comment is followed by anything but spaces, tabs and CRs.
+
+### Shares over time
+
+Since no credit carries over, a light terminal can get no surplus for a whole replay, even with
+`--queues`. If each frame has a surplus of 2 units, a terminal of weight 2 that always wants both
+leaves none for a terminal of weight 1 with a higher id.
+
+### A recording that's incomplete or changes
+
+- A half-written last line is replayed as it stands, so `2:250` cut to `2:2` requests 2 units.
+- A pipe whose writer dies looks like the end of the recording, so a script should use `pipefail`.
+- A file is replayed up to the size that it had at the start, even if it's still growing. If it's
+  cut short before it has all been read, the replay ends with exit 2 and no summary, and says that
+  the recording changed. Every frame until then is from a whole line.
+- A file that's overwritten, or is cut and then grows back past the place being read, can give a mix
+  of the old and the new.
+
+If a script has read a header first, or the file is opened with `<>`, the replay still keeps to the
+file's starting size. But it then needs /dev/stdin for that size, and Linux's /proc/self/fdinfo/0
+for how much has been read.
+
+- Without /proc/self/fdinfo/0, or if the file was empty, the place to stop can't be known. A file
+  that grows then ends with exit 2 and no summary too, before any added frame.
+- Where /dev/stdin can't be looked up, as on Linux with no /proc, such a file can't be told from a
+  pipe. It's read to its end, and no change is noticed.
+
 ## Speed
 
 On four cores of a Xeon server, one minute of busy-hour traffic from 128 terminals (480,000 frames,
@@ -135,9 +184,9 @@ On four cores of a Xeon server, one minute of busy-hour traffic from 128 termina
 and 1 s from a pipe. slow/busy_hour.py makes that load and times it. A ranging window makes no
 measurable difference to the time.
 
-An unpaced file of over 256 KB is replayed on up to eight cores, or as many as `STET_CORES` allows.
-Other input goes a line at a time. There are also two versions of the per-frame code, which give the
-same output.
+A whole, unpaced file of over 256 KB is replayed in blocks on up to eight cores, or as many as
+`STET_CORES` allows. Other input goes a line at a time, and src/recording.stet makes that choice.
+There are also two versions of the per-frame code, which give the same output.
 
 - **The vector code** (src/vector_*.stet) takes about 1 µs a frame. It's used if the capacity and
   every id are below 65535, the weights add up to at most 65535, and their least common multiple is
@@ -151,6 +200,8 @@ one core, with the general code. For 128 terminals that's about 18 µs a frame i
 30 to 45 µs with the longest numbers, in 3 MB. slow/long_queues.py checks a minute of the latter.
 
 ## What's proved
+
+`stet prove` shows that the statements in this section hold for every input.
 
 No frame is scheduled under a configuration whose assured rates, with any ranging window, add up to
 more than its capacity (src/network.stet).
@@ -173,7 +224,7 @@ cutting the input into lines, printing and the summary are only tested.
   terminals, with none from the same terminal twice. Each terminal then requests what it reported,
   or nothing.
 - The line of output has just those grants, the unused units, and the terminals that are starved or
-  capped as NOTES.md defines them. Each of those terminals' counts goes up by one, and no other does.
+  capped. Each of those terminals' counts goes up by one, and no other does.
 - There's always room in memory for the whole line of output.
 - Turning a line of reports into its output never allocates or frees memory, and always ends. It
   can't crash, unless a count of frames passes 2^63 - 1.
@@ -192,29 +243,31 @@ of it, with a terminal's whole queue as its request, and so are these.
 
 ## What's only tested
 
-The proofs stop at one line in and one line out.
+The proofs stop at one line in and one line out. The statements below are only tried on examples and
+generated inputs, by `stet test --scripts`.
 
-- That the configuration's text is read as the right numbers, whatever bytes its comments hold, and
-  that no comment hides a line.
-- That the input is cut into the right lines, even if some of it has been read already, and that
-  each frame's line is printed once and in order.
-- What happens to a recording that grows or is cut short. test/changing_file.py changes one under
-  the built program, with and without a header, `<>`, `--queues` and `--pace`. A system without
-  /proc/self/fdinfo/0 is only simulated.
-- That a line or a configuration of over 1 MiB is refused before it can take much memory
+- The configuration's text is read as the right numbers, whatever bytes its comments hold, and no
+  comment hides a line.
+- The input is cut into the right lines, even if some of it has been read already, and each frame's
+  line is printed once and in order.
+- A recording that grows or is cut short is treated as "Limits" says. test/changing_file.py changes
+  one under the built program, with and without a header, `<>`, `--queues` and `--pace`. A system
+  without /proc/self/fdinfo/0 is only simulated.
+- A line or a configuration of over 1 MiB is refused before it can take much memory
   (test/long_lines.py and test/long_config.py).
-- That several cores number and write the frames as one would, and stop at the first bad frame. The
-  tests race the cores in a simulation, and test/large_file.py runs them on the built program, with
-  and without a ranging window.
-- The summary, and which reason is given for a bad frame. The whole output is compared with a
-  separate model's, and test/limits.py checks it for 128 terminals and the largest numbers.
-  test/queues.py does so with `--queues`, from a large file and from a pipe, paced and unpaced.
-- The exit codes, including when output is lost partway (test/lost_output.py).
-- That reading and writing use the heap no more for a long replay than for a short one, from a pipe,
+- Several cores number and write the frames as one would, and stop at the first bad frame. The tests
+  race the cores in a simulation, and test/large_file.py runs them on the built program, with and
+  without a ranging window.
+- The summary is right, and so is the reason that's given for a bad frame. The whole output is
+  compared with a separate model's, and test/limits.py checks it for 128 terminals and the largest
+  numbers. test/queues.py does so with `--queues`, from a large file and from a pipe, paced and
+  unpaced.
+- The exit codes are right, even when output is lost partway (test/lost_output.py).
+- Reading and writing use the heap no more for a long replay than for a short one, from a pipe,
   paced, in blocks, after a header or with queues. test/heap.py counts the program's calls, and not
   those that Stet's runtime makes for itself. It's skipped if Valgrind isn't installed.
-- That ordinary networks and lines do get the vector code.
-- Pacing, and that both versions and `--queues` keep up with 8,000 frames a second
-  (test/frame_rate.sh).
+- Ordinary networks and lines do get the vector code.
+- Paced frames come on time, and both versions of the code and `--queues` keep up with 8,000 frames
+  a second (test/frame_rate.sh).
 
 Other indexes and sums in the code that reads and writes are checked at run time.
